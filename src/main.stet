@@ -2,12 +2,16 @@
 import cli
 import io
 import system
-import ./counting
+import ./paragraphs
 import ./report
 
 // Measures a translation job in each client's billing unit, and compares their offers.
 type Command =
-  | count(text: cli.File)  // count a text's words and characters
+  | count(text: cli.File, CountOptions)  // count a text's words and characters
+
+data CountOptions {
+  paragraph_per_line: Bool,  // end a paragraph at every line break, and not only at a blank line
+}
 
 Command is cli.Cli
 
@@ -26,9 +30,14 @@ fn read_file(file: cli.File) -> Text {
   text
 }
 
+fn read_paragraphs(file: cli.File, paragraph_per_line: Bool) -> List<Text> {
+  layout: paragraphs.Layout = if paragraph_per_line { :paragraph_per_line } else { :wrapped }
+  paragraphs.paragraphs_of(read_file(file), layout)
+}
+
 fn run(command: Command) -> Text {
   match command {
-    :count(text) => report.plain_counts(counting.kinds_of(read_file(text)))
+    :count(text, options) => report.plain_counts(read_paragraphs(text, options.paragraph_per_line))
   }
 }
 

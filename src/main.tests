@@ -20,6 +20,14 @@ test "count prints the plain counts" with scenarios {
   })
 }
 
+test "--paragraph-per-line counts no space for a line break" with scenarios {
+  with_tool(() => {
+    write_file("text", "one\ntwo\n")
+    expect run_command("count text").stdout.contains("with spaces     7")
+    expect run_command("count text --paragraph-per-line").stdout.contains("with spaces     6")
+  })
+}
+
 test "a file that's missing or isn't UTF-8 is refused" with scenarios {
   with_tool(() => {
     write_file("latin1", ['c', 'a', 'f', 0xe9])

@@ -1,12 +1,16 @@
 // Lays out what the commands print.
 import unicode
-import ./counting { Kind }
+import ./counting { Measure }
 
-pub fn plain_counts(kinds: [Kind]) -> Text {
+pub fn plain_counts(paragraphs: [Text]) -> Text {
   rows: List<List<Text>> = [
-    ["Words", counting.plain_words.count(kinds).with_commas()],
-    ["Characters with spaces", counting.with_spaces.count(kinds).with_commas()],
-    ["Characters without spaces", counting.without_spaces.count(kinds).with_commas()],
+    ["Words", total(paragraphs, counting.plain_words).with_commas()],
+    ["Characters with spaces", total(paragraphs, counting.with_spaces).with_commas()],
+    ["Characters without spaces", total(paragraphs, counting.without_spaces).with_commas()],
   ]
   unicode.format_table(rows, [:left, :right])
+}
+
+fn total(paragraphs: [Text], measure: Measure) -> Int {
+  paragraphs.sum(paragraph => measure.count(counting.kinds_of(paragraph)))
 }

@@ -1,0 +1,43 @@
+fn wrapped(text: Str) -> List<Text> { paragraphs_of(text, :wrapped) }
+
+test "a line break is one space, and a blank line ends the paragraph" {
+  text = "one  two \n  three\n \n\nfour\n".replace("\n", each("\n", "\r\n", "\r", "\u{2028}"))
+  expect wrapped(text) == ["one  two three", "four"]
+  expect paragraphs_of(text, :paragraph_per_line) == ["one  two", "three", "four"]
+}
+
+test "a page break ends a paragraph" { expect wrapped("one\u{c}two") == ["one", "two"] }
+
+test "a word that's broken across lines stays whole" {
+  expect wrapped("well-\nknown") == ["well-known"]
+  expect wrapped("trans\u{ad}\nlation") == ["translation"]
+  expect wrapped("wait -\nno") == ["wait - no"]
+}
+
+test "a line break adds no space to Chinese or Japanese" {
+  expect wrapped("これは、\nコピー\nです。") == ["これは、コピーです。"]
+  expect wrapped("한국어\n번역") == ["한국어 번역"]
+}
+
+test "what can't be seen is dropped" {
+  expect wrapped("\u{feff}trans\u{ad}la\u{200b}tion\u{200e}\u{1a}") == ["translation"]
+  expect wrapped("👩‍👩‍👧\tok") == ["👩‍👩‍👧\tok"]
+  expect wrapped(each("", "\n\n", " \u{a0}\u{feff}")).is_empty()
+}
+
+table Word | text: Str {
+  plain    | "word"
+  accented | "été,"
+  compound | "e-mail"
+  dash     | "-"
+}
+
+test "wrapping a paragraph doesn't change it" (words: List<(Word, Bool)>) {
+  var one_line = "start", several_lines = "start"
+  for (word, starts_line) in words {
+    one_line.add(" {word.text}")
+    several_lines.add(if starts_line { "\n{word.text}" } else { " {word.text}" })
+  }
+
+  expect wrapped(several_lines) == [one_line]
+}
