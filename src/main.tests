@@ -16,6 +16,7 @@ test "count prints the plain counts" with scenarios {
       Words                       3
       Characters with spaces     17
       Characters without spaces  15
+      Sentences                   1
       """)
   })
 }

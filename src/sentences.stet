@@ -1,0 +1,69 @@
+// Splits a paragraph into sentences. A false break is the costly mistake: it would make the start
+// of "Ask Dr. Jones." a repeat after "Ask Dr. Smith.". So Unicode's rules only propose the breaks,
+// and a doubtful one isn't taken.
+import unicode
+import extra/ucd/breaks
+import ./counting { kind_of }
+
+// Those that `may_be_abbreviation` wouldn't know by their shape.
+const abbreviations: List<Text> = [
+  "al", "anm", "approx", "av", "avda", "ca", "cit", "co", "corp", "dept", "dipl", "dott", "ecc",
+  "ed", "eg", "ehem", "env", "esp", "etc", "evtl", "ex", "excl", "exkl", "fig", "geb", "gem", "ie",
+  "inc", "incl", "inkl", "insb", "lieut", "messrs", "mlles", "resp", "sig", "sog", "sra", "univ",
+  "usw", "viz", "vol", "им", "проф", "см", "ул",
+]
+
+// Each sentence keeps the spaces that follow it, so together they are the whole paragraph.
+pub fn sentences_of(paragraph: Str) -> List<Text> {
+  var sentences = List<Text>(), sentence = "", previous: Str = ""
+  for piece in breaks.sentences(paragraph) {
+    if surely_ends(previous) and surely_begins(piece) { sentences.push(replace(edit sentence, "")) }
+    sentence.add(piece)
+    previous = piece
+  }
+
+  if not sentence.is_empty() { sentences.push(sentence) }
+
+  sentences
+}
+
+fn surely_ends(piece: Str) -> Bool {
+  last_word = unicode.words(piece).last() else return false
+  if last_word.chars.any(c => c is '。' | '！' | '？') { return true }
+
+  // With no space it's the middle of something like a URL. A no-break space ties two words.
+  if not piece.ends_with(" ") and not piece.ends_with("\t") { return false }
+
+  (before_stop, some(_)) = last_word.cut_last('.') else return true
+  not may_be_abbreviation(before_stop)
+}
+
+// The word comes without its full stop.
+fn may_be_abbreviation(written: Str) -> Bool {
+  if written.has('.') { return true }  // e.g., U.S. and an ellipsis
+
+  word = unicode.nfc(unicode.trim_where(written, c => not is_letter_or_digit(c)))
+  chars = word.char_list()
+  is_initial = chars.size == 1
+  is_ordinal =
+    (chars.size == 2 and chars.all(c => c.is_digit())) or chars.all(c => c is 'I' | 'V' | 'X')
+  is_short_title =
+    2 <= chars.size <= 4 and unicode.is_upper(chars[0]) and unicode.is_lower(chars[1])
+  has_no_vowel = chars.all(c => c is 'a'..='z' and c is not 'a' | 'e' | 'i' | 'o' | 'u' | 'y')
+
+  is_initial
+    or is_ordinal
+    or is_short_title
+    or has_no_vowel
+    or abbreviations.has(unicode.lower(word))
+}
+
+// A digit is doubtful, as in "art. 5", and so is a closing quote after a space, as French has.
+fn surely_begins(piece: Str) -> Bool {
+  if unicode.words(piece).first() is some("»" | "›" | "”" | ")") { return false }
+
+  first = piece.chars.first_where(c => is_letter_or_digit(c)) else return false
+  unicode.is_letter(first) and not unicode.is_lower(first)
+}
+
+fn is_letter_or_digit(c: Char) -> Bool { kind_of(c) is :letter | :ideograph }

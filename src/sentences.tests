@@ -1,0 +1,50 @@
+test "a stop, a question mark or an exclamation mark ends a sentence" {
+  expect sentences_of(`It rains.  Does it? "Yes!" Élise knows`)
+    == ["It rains.  ", "Does it? ", `"Yes!" `, "Élise knows"]
+  expect sentences_of("It was 1999. (We left.) ¿Qué pasa?")
+    == ["It was 1999. ", "(We left.) ", "¿Qué pasa?"]
+  expect sentences_of("雨です。寒いですか？はい。") == ["雨です。", "寒いですか？", "はい。"]
+  expect sentences_of("Идёт дождь. Мы дома.") == ["Идёт дождь. ", "Мы дома."]
+}
+
+test "a doubtful break isn't taken" {
+  sentence = each(
+    "Ask Dr. Smith or Prof. Jones.",
+    "Ask (Amb. Smith) first.",
+    "Ask J. R. Smith.",
+    "Ask E\u{301}. Zola.",
+    "Use a tool, e.g. Trados.",
+    "Deckel bzw. Kanne inkl. Sieb reinigen.",
+    "Er kam am 13. Mai.",
+    "Ludwig XIV. Bourbon kam.",
+    "1. Switch it off.",
+    "See para. 5 of the law.",
+    "Wait... Now go.",
+    `"Stop!" she said.`,
+    "« Arrête ! » Elle partit.",
+    "Open example.org/?Page=2 now.",
+    "Ask the Archbp.\u{a0}Smith.",
+  )
+  expect sentences_of(sentence) == [sentence]
+}
+
+table Piece | text: Str {
+  word      | "water"
+  name      | "Smith"
+  title     | "Dr"
+  stop      | ". "
+  question  | "?"
+  wide_stop | "。"
+  quote     | "»"
+  space     | " "
+  accent    | "\u{301}"
+}
+
+test "the sentences are the whole paragraph" (pieces: List<Piece>) {
+  paragraph = pieces.map(piece => piece.text).join("")
+  expect sentences_of(paragraph).join("") == paragraph
+}
+
+test "no text is lost, whatever it is" (paragraph: Text) {
+  expect sentences_of(paragraph).join("") == paragraph
+}
