@@ -2,7 +2,7 @@
 import cli
 import io
 import system
-import ./paragraphs
+import ./document { Document }
 import ./report
 
 // Measures a translation job in each client's billing unit, and compares their offers.
@@ -10,6 +10,7 @@ type Command =
   | count(text: cli.File, CountOptions)  // count a text's words and characters
 
 data CountOptions {
+  repeats: Bool,             // also list the sentences that are repeated
   paragraph_per_line: Bool,  // end a paragraph at every line break, and not only at a blank line
 }
 
@@ -30,14 +31,19 @@ fn read_file(file: cli.File) -> Text {
   text
 }
 
-fn read_paragraphs(file: cli.File, paragraph_per_line: Bool) -> List<Text> {
-  layout: paragraphs.Layout = if paragraph_per_line { :paragraph_per_line } else { :wrapped }
-  paragraphs.paragraphs_of(read_file(file), layout)
+fn read_document(file: cli.File, paragraph_per_line: Bool) -> Document {
+  Document.read(read_file(file), if paragraph_per_line { :paragraph_per_line } else { :wrapped })
+}
+
+fn count(file: cli.File, options: CountOptions) -> Text {
+  text = read_document(file, options.paragraph_per_line)
+  counts = report.plain_counts(text)
+  if options.repeats { "{counts}\n{report.repeats(text)}" } else { counts }
 }
 
 fn run(command: Command) -> Text {
   match command {
-    :count(text, options) => report.plain_counts(read_paragraphs(text, options.paragraph_per_line))
+    :count(text, options) => count(text, options)
   }
 }
 

@@ -9,23 +9,27 @@ fn refused(message: Str) -> CommandResult {
   CommandResult { exit_code: 1, stderr: "wlp: {message}\n" }
 }
 
-test "count prints the plain counts" with scenarios {
+test "count prints the plain counts, and lists the repeats if asked" with scenarios {
   with_tool(() => {
-    write_file("text", "Grüße per E-Mail.")
-    expect run_command("count text") == printed("""
-      Words                       3
-      Characters with spaces     17
-      Characters without spaces  15
-      Sentences                   1
-      """)
+    write_file("text", "Grüße per E-Mail. Bis bald. Bis bald.")
+    counts = """
+                                 In all  In repeats
+      Sentences                       3           1
+      Words                           7           2
+      Characters with spaces         37           9
+      Characters without spaces      31           8
+      """
+    expect run_command("count text") == printed(counts)
+    expect run_command("count text --repeats")
+      == printed("{counts}\n\nRepeats  Sentence\n      1  Bis bald.")
   })
 }
 
 test "--paragraph-per-line counts no space for a line break" with scenarios {
   with_tool(() => {
     write_file("text", "one\ntwo\n")
-    expect run_command("count text").stdout.contains("with spaces     7")
-    expect run_command("count text --paragraph-per-line").stdout.contains("with spaces     6")
+    expect run_command("count text").stdout.contains("with spaces          7")
+    expect run_command("count text --paragraph-per-line").stdout.contains("with spaces          6")
   })
 }
 

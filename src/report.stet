@@ -1,21 +1,26 @@
 // Lays out what the commands print.
 import unicode
-import ./counting { Measure }
-import ./sentences
+import ./counting
+import ./document { Count, Document }
 
-pub fn plain_counts(paragraphs: [Text]) -> Text {
+pub fn plain_counts(text: Document) -> Text {
   rows: List<List<Text>> = [
-    ["Words", total(paragraphs, counting.plain_words).with_commas()],
-    ["Characters with spaces", total(paragraphs, counting.with_spaces).with_commas()],
-    ["Characters without spaces", total(paragraphs, counting.without_spaces).with_commas()],
-    [
-      "Sentences",
-      paragraphs.sum(paragraph => sentences.sentences_of(paragraph).size).with_commas(),
-    ],
+    ["", "In all", "In repeats"],
+    count_row("Sentences", text.count_sentences()),
+    count_row("Words", text.count(counting.plain_words)),
+    count_row("Characters with spaces", text.count(counting.with_spaces)),
+    count_row("Characters without spaces", text.count(counting.without_spaces)),
   ]
-  unicode.format_table(rows, [:left, :right])
+  unicode.format_table(rows, [:left, :right, :right])
 }
 
-fn total(paragraphs: [Text], measure: Measure) -> Int {
-  paragraphs.sum(paragraph => measure.count(counting.kinds_of(paragraph)))
+fn count_row(title: Str, count: Count) -> List<Text> {
+  [title, count.total().with_commas(), count.repeated.with_commas()]
+}
+
+pub fn repeats(text: Document) -> Text {
+  rows: List<List<Text>> = text.repeats().map((wording, times) => [times.with_commas(), wording])
+  if rows.is_empty() { return "No sentence is repeated.\n" }
+
+  unicode.format_table([["Repeats", "Sentence"]] + rows, [:right, :left])
 }

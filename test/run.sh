@@ -4,7 +4,7 @@ set -e
 
 printf 'Grüße per E-Mail.' > text
 "$PROGRAM" count text > out
-grep -qx 'Characters with spaces  *17' out
+grep -qx 'Characters with spaces  *17  *0' out
 
 code=0
 "$PROGRAM" count missing 2> err || code=$?

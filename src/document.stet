@@ -1,0 +1,82 @@
+// The text to translate, as sentences that know whether they've appeared before.
+import unicode
+import ./counting { Kind, Measure }
+import ./paragraphs { Layout }
+import ./sentences
+
+// Two sentences are the same if they have the same `wording`.
+pub data Sentence { wording: Text, kinds: List<Kind>, is_repeat: Bool }
+
+pub type Document { pub readonly sentences: List<Sentence> }
+  claim are_repeats_marked(@sentences)
+
+// A sentence is a repeat if the same one comes before it, and never otherwise.
+spec fn are_repeats_marked(marked: [Sentence]) -> Bool {
+  every at in 0..marked.size {
+    marked[at].is_repeat == any earlier in 0..at { marked[earlier].wording == marked[at].wording }
+  }
+}
+
+// A count of words or characters, split by whether they're in a sentence's first appearance.
+pub data Count { first: Size, repeated: Size }
+
+pub fn Count.total(self) -> Int { @first + @repeated }
+
+pub fn Document.read(text: Str, layout: Layout) -> Document {
+  written = paragraphs.paragraphs_of(text, layout).flat_map(each => sentences.sentences_of(each))
+  Document.of_sentences(written)
+}
+
+fn Document.of_sentences(written: [Text]) -> Document {
+  claim result.sentences.size == written.size
+
+  var marked = List<Sentence>(), seen = Set<Text>()
+  for done, text in written {
+    invariant marked.size == done and are_repeats_marked(marked)
+    invariant every key: Text {
+      seen.has(key) == any earlier in marked { earlier.wording == key }
+    }
+
+    wording = wording_of(text)
+    is_repeat = seen.has(wording)
+    seen.add(wording)
+    marked.push(Sentence { wording, kinds: counting.kinds_of(text), is_repeat })
+  }
+
+  Document { sentences: marked }
+}
+
+// It doesn't matter how the words are spaced, or how their accents are encoded.
+fn wording_of(sentence: Str) -> Text { unicode.nfc(unicode.words(sentence).join(" ")) }
+
+pub fn Document.count(self, measure: Measure) -> Count {
+  // Each sentence is counted once, on the side where it belongs.
+  claim result.first == @sentences.sum(it => if it.is_repeat { 0 } else { measure.count(it.kinds) })
+  claim result.repeated
+    == @sentences.sum(it => if it.is_repeat { measure.count(it.kinds) } else { 0 })
+
+  var first: Size = 0, repeated: Size = 0
+  for sentence in @sentences {
+    count = measure.count(sentence.kinds)
+    if sentence.is_repeat { repeated += count } else { first += count }
+  }
+
+  Count { first, repeated }
+}
+
+pub fn Document.count_sentences(self) -> Count {
+  Count {
+    first: @sentences.count(sentence => not sentence.is_repeat),
+    repeated: @sentences.count(sentence => sentence.is_repeat),
+  }
+}
+
+// Returns how many times each repeated sentence appears after its first.
+pub fn Document.repeats(self) -> Map<Text, Int> {
+  var repeats = Map<Text, Int>()
+  for sentence in @sentences {
+    if sentence.is_repeat { repeats.increment(sentence.wording) }
+  }
+
+  repeats
+}

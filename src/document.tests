@@ -1,0 +1,49 @@
+fn words(text: Str) -> Count { Document.read(text, :wrapped).count(counting.plain_words) }
+
+test "only the later appearances of a sentence are repeats" {
+  expect words("Close the lid. Now wait. Close the lid.\n\nClose the lid.")
+    == Count { first: 5, repeated: 6 }
+  expect words("") == Count { first: 0, repeated: 0 }
+}
+
+test "spacing, wrapping and encoding don't hide a repeat" {
+  again = each("Un  café\nnoir.", "Un cafe\u{301} noir.", "Un\u{a0}ca\u{ad}fé noir.")
+  expect words("Un café noir. {again}") == Count { first: 3, repeated: 3 }
+}
+
+test "a sentence that differs at all is new" {
+  other = each("Add 2 eggs.", "Add 3 eggs!", "ADD 3 eggs.", "Add 3 eggs, please.")
+  expect words("Add 3 eggs. {other}").repeated == 0
+}
+
+test "no part of a new sentence is a repeat" {
+  expect words("Ask Dr. Smith first. Ask Dr. Jones first.").repeated == 0
+  expect words("Clean the\nMachine.\n\nUnplug the\nMachine.").repeated == 0
+}
+
+table Sample | text: Str          | words: Int | characters: Int {
+  lid        | "Close the lid."   | 3          | 12
+  lid_again  | "Close the lid!"   | 3          | 12
+  doctor     | "Ask Dr. Müller."  | 3          | 13
+  other      | "Ask Dr. Ng then." | 4          | 13
+}
+
+test "counts match a model that knows the sentences" (samples: List<(Sample, Bool)>) {
+  var text = "", seen = List<Sample>(), first_words = 0, all_words = 0, repeated_characters = 0
+  for (sample, ends_paragraph) in samples {
+    text.add(sample.text)
+    text.add(if ends_paragraph { "\n\n" } else { " " })
+    all_words += sample.words
+    if seen.has(sample) {
+      repeated_characters += sample.characters
+    } else {
+      first_words += sample.words
+    }
+
+    seen.push(sample)
+  }
+
+  expect words(text).first == first_words and words(text).total() == all_words
+  expect Document.read(text, :wrapped).count(counting.without_spaces).repeated
+    == repeated_characters
+}
