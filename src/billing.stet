@@ -1,0 +1,54 @@
+// Turns a count into what a client is billed. A Decimal's `units` are its last place: hundredths
+// of a quantity, of a percent or of money, and ten-thousandths of a rate.
+import ./document { Count }
+import ./offers { Offer, OfferedRate, Quantity }
+
+pub type Money = Decimal(2)
+
+// A figure doesn't fit in 18 digits.
+pub data TooLarge {}
+
+const full_price = 10_000  // 100%, in hundredths of a percent
+
+// Returns the number of units on the invoice, after the discount for repeats.
+pub fn billed_quantity(count: Count, offer: Offer) -> Quantity {
+  // It's the fewest of the client's steps that cover the first appearances at the full price, and
+  // the repeats at the discounted one.
+  claim if succeeds {
+    result.units % offer.round_up_to.units == 0
+      and covers(result.units, count, offer)
+      and not covers(result.units - offer.round_up_to.units, count, offer)
+  }
+
+  // Whatever the discount, every first appearance is paid for in full.
+  claim if succeeds { result.units * offer.unit_size >= count.first * 100 }
+
+  repeat_price = full_price - offer.repeat_discount.units
+  weighted = i128(count.first) * full_price + i128(count.repeated) * repeat_price
+  hundredths = divide_up(weighted, i128(offer.unit_size) * 100)
+  step = i128(offer.round_up_to.units)
+  Quantity.units(Int.of(divide_up(hundredths, step) * step) else fail TooLarge {})
+}
+
+fn divide_up(amount: i128, divisor: i128) -> i128 {
+  require amount >= 0, divisor >= 1
+  claim (result - 1) * divisor < amount <= result * divisor
+
+  amount / divisor + if amount % divisor == 0 { 0 } else { 1 }
+}
+
+spec fn covers(hundredths: Int, count: Count, offer: Offer) -> Bool {
+  hundredths * offer.unit_size * 100
+    >= (count.first + count.repeated) * 10_000 - count.repeated * offer.repeat_discount.units
+}
+
+pub fn fee(rate: OfferedRate, quantity: Quantity) -> Money {
+  require quantity >= 0
+
+  // It's the rate times the quantity, to the nearest cent, with half a cent rounded up.
+  claim if succeeds {
+    result.units == (rate.units * quantity.units + 5_000) / 10_000
+  }
+
+  Money.units(quantity.units.mul_div(rate.units, 10_000, :half_up) else fail TooLarge {})
+}
