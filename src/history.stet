@@ -1,0 +1,116 @@
+// Reads her past jobs, and works out from them how fast she works and how much a text grows.
+import csv
+import unicode
+import ./counting { Measure }
+
+pub type Hours = Decimal(2)
+
+type HoursWorked = Hours where it > 0
+type Length = Int where it >= 1
+
+// A blank cell is something that she didn't record.
+data Job {
+  pair: Text?,
+  hours: HoursWorked?,
+  source_words: Length?,
+  translated_words: Length?,
+  source_characters: Length?,
+  translated_characters: Length?,
+  source_characters_without_spaces: Length?,
+  translated_characters_without_spaces: Length?,
+}
+
+Job is csv.Csv
+
+// The jobs of one language pair.
+pub type History { jobs: List<Job> }
+
+// In `jobs` past jobs, `source` words or characters came to `outcome`. These are totals, so a long
+// job weighs more than a short one.
+pub data Ratio { source: Length, outcome: Length, jobs: Size }
+
+pub type BadHistory { pub message: Text }
+
+// With no `pair`, all the jobs have to be in the same one.
+pub fn History.read(text: Str, pair: Str?) -> History {
+  jobs = read_jobs(text) catch e { fail BadHistory { message: "{e}" } }
+  if jobs.is_empty() { fail BadHistory { message: "there are no past jobs" } }
+
+  pairs = Set.of(jobs.map(job => job.pair_key())).keys()
+  listed = pairs.map(key => if key.is_empty() { "(blank)" } else { key }).join(", ")
+  if pair is some(wanted) {
+    key = unicode.name_key(wanted)
+    if not pairs.has(key) {
+      fail BadHistory { message: "no job's pair is {wanted}, only {listed}" }
+    }
+
+    return History { jobs: jobs.filter(job => job.pair_key() == key) }
+  }
+
+  if pairs.size > 1 {
+    fail BadHistory { message: "choose one of these with --pair: {listed}" }
+  }
+
+  History { jobs }
+}
+
+fn read_jobs(text: Str) -> List<Job> {
+  separator = csv.guess_separator(text)
+  columns = csv.column_names<Job>()
+  options = csv.RecordOptions {
+    allow_missing: columns.map(name => name[..]),
+    trim_cells: true,
+    decimal_mark: if separator == ';' { :comma } else { :point },
+  }
+
+  var rows = csv.named_reader(text, separator), jobs = List<Job>()
+  rows.rename_columns(name => name.trim().lower_ascii())
+  while rows.next() {
+    if not rows.row.all(cell => cell.is_blank()) { jobs.push(rows.decode<Job>(options)) }
+  }
+
+  jobs
+}
+
+fn Job.pair_key(self) -> Text { unicode.name_key(@pair else "") }
+
+// Compares source words with the hundredths of an hour that they took.
+pub fn History.pace(self) -> Ratio {
+  pool(@jobs.map(job => (job.source_words, job.hours?.units)), "source_words and hours")
+}
+
+// Compares sources with their translations. Words and characters each have their own ratio, since
+// a German translation, say, has fewer words than its English source but more characters.
+pub fn History.growth(self, measure: Measure) -> Ratio {
+  (column, lengths) = match measure {
+    :words(_) => ("words", @jobs.map(job => (job.source_words, job.translated_words)))
+    :characters(rules) if rules.counts_spaces =>
+      ("characters", @jobs.map(job => (job.source_characters, job.translated_characters)))
+    :characters(_) => (
+      "characters_without_spaces",
+      @jobs.map(
+        job => (job.source_characters_without_spaces, job.translated_characters_without_spaces)
+      ),
+    )
+  }
+
+  pool(lengths, "source_{column} and translated_{column}")
+}
+
+// A job counts only if it has both figures, or the totals would be of different jobs.
+fn pool(figures: [(Length?, Length?)], columns: Str) -> Ratio {
+  too_large = BadHistory { message: "the totals of {columns} are too large" }
+  var source = 0, outcome = 0, jobs: Size = 0
+  for figure in figures {
+    (some(job_source), some(job_outcome)) = figure else continue
+    source = source.checked_add(job_source) else fail too_large
+    outcome = outcome.checked_add(job_outcome) else fail too_large
+    jobs += 1
+  }
+
+  if jobs == 0 {
+    fail BadHistory { message: "an estimate needs a past job with both {columns}" }
+  }
+
+  Ratio { source, outcome, jobs }
+}

@@ -1,0 +1,56 @@
+fn problem(text: Str, pair: Str? = none) -> Text {
+  _ = History.read(text, pair).pace() catch e { return e.message }
+  "none"
+}
+
+test "ratios are of totals, over the jobs that have both figures" {
+  history = History.read(
+    """
+      Job, Hours, source_words, translated_words
+      Manual, 9.5, 3000, 2700
+      Letter, 0.5, 100,
+      Leaflet, , 500, 600
+      ,,,
+      """,
+    none,
+  )
+  expect history.pace() == Ratio { source: 3100, outcome: 1000, jobs: 2 }
+  expect history.growth(counting.plain_words) == Ratio { source: 3500, outcome: 3300, jobs: 2 }
+  expect history.growth(counting.with_spaces) fails BadHistory {
+    message: "an estimate needs a past job with both source_characters and translated_characters",
+  }
+}
+
+test "characters have one ratio with spaces and another without" {
+  header = "source_characters,translated_characters,"
+    + "source_characters_without_spaces,translated_characters_without_spaces"
+  history = History.read("{header}\n600,700,500,605", none)
+  expect history.growth(counting.with_spaces) == Ratio { source: 600, outcome: 700, jobs: 1 }
+  expect history.growth(counting.without_spaces) == Ratio { source: 500, outcome: 605, jobs: 1 }
+}
+
+test "language pairs are never mixed" {
+  text = "pair,hours,source_words\nen-de,1,300\nde-en,1,400\nEN-DE,1,200\n,1,900"
+  expect History.read(text, "En-De").pace() == Ratio { source: 500, outcome: 200, jobs: 2 }
+  expect problem(text) == "choose one of these with --pair: en-de, de-en, (blank)"
+  expect problem(text, "fr-de") == "no job's pair is fr-de, only en-de, de-en, (blank)"
+}
+
+test "a spreadsheet's semicolons and decimal commas are read" {
+  history = History.read("\u{feff}hours;source_words\r\n2,5;1000\r\n", none)
+  expect history.pace() == Ratio { source: 1000, outcome: 250, jobs: 1 }
+}
+
+test "a figure that's out of range or ambiguous is refused with its line" {
+  row = each("0,300", "-1,300", "1:30,300", "1,0", "1,1.000", `1,"1,000"`, "1,1,000", "1,many")
+  expect problem("hours,source_words\n1,300\n{row}").contains("line 3")
+  expect problem("hours;source_words\n{each("1;1.000", "1;1,000")}").contains("line 2")
+}
+
+test "a history that can't give a pace is refused" {
+  expect problem(each("", "hours,source_words\n")) == "there are no past jobs"
+  expect problem("time,source_words\n1,300")
+    == "an estimate needs a past job with both source_words and hours"
+  expect problem("hours,source_words\n1,9223372036854775807\n1,1")
+    == "the totals of source_words and hours are too large"
+}
