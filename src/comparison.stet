@@ -1,0 +1,70 @@
+// Works out what each offer would pay for one text, and ranks them.
+import ./billing { Money }
+import ./counting
+import ./document { Count, Document }
+import ./estimates { Work }
+import ./history { History, Ratio }
+import ./offers { Offer, PositiveQuantity }
+
+pub data Quote {
+  offer: Offer,
+  growth: Ratio?,  // what the count was estimated with, if it was
+  count: Count,
+  quantity: PositiveQuantity,
+  fee: Money,
+  hourly: Money,
+}
+
+// The quotes are in order, with the best first.
+pub data Comparison { work: Work, quotes: List<Quote> }
+
+pub data NoWords {}
+
+// This is about the count, the quantity and the fee. Hourly earnings are always an estimate.
+pub fn Quote.is_estimate(self) -> Bool { @growth is not none }
+
+pub fn compare(text: Document, offered: [Offer], past: History) -> Comparison {
+  // Every offer is ranked once.
+  claim if succeeds {
+    is_permutation(result.quotes.map(each => each.offer), offered)
+  }
+
+  // No offer is above one that pays more, for the job or by the hour.
+  claim if succeeds {
+    every below in 0..result.quotes.size {
+      every above in 0..below {
+        result.quotes[above].fee >= result.quotes[below].fee
+          and result.quotes[above].hourly >= result.quotes[below].hourly
+      }
+    }
+  }
+
+  source_words = text.count(counting.plain_words).total()
+  if source_words == 0 { fail NoWords {} }
+
+  // The work is the same whoever pays for it, so the best fee is also the best by the hour.
+  work = Work { source_words, pace: past.pace() }
+  quotes = offered.map(offer => quote(text, offer, past, work))
+  Comparison { work, quotes: quotes.sorted_by(each => -each.fee.units) }
+}
+
+fn quote(text: Document, offer: Offer, past: History, work: Work) -> Quote {
+  claim if succeeds { result.offer == offer }
+
+  // A quote is an estimate if the client pays for the translation. Any other is of the text itself.
+  claim if succeeds { result.is_estimate() == (offer.side == :translation) }
+  claim if succeeds and not result.is_estimate() { result.count == text.count(offer.measure) }
+
+  source = text.count(offer.measure)
+  growth: Ratio? = if offer.side == :translation { past.growth(offer.measure) } else { none }
+  count = if growth is some(ratio) { estimates.translated_count(source, ratio) } else { source }
+  quantity = PositiveQuantity.of(billing.billed_quantity(count, offer))
+    else panic("a text with a word has something to bill, by any rules")
+  fee = billing.fee(offer.rate, quantity)
+  Quote { offer, growth, count, quantity, fee, hourly: work.hourly(fee) }
+}
+
+// Offers that pay the same share a place.
+pub fn Comparison.place_of(self, ranked: Quote) -> Int {
+  1 + @quotes.count(other => other.fee > ranked.fee)
+}

@@ -1,0 +1,49 @@
+// 100 words an hour. A translation has twice the words, and three or four times the characters.
+fn past() -> History {
+  header = "hours,source_words,translated_words,source_characters,translated_characters,"
+    + "source_characters_without_spaces,translated_characters_without_spaces"
+  History.read("{header}\n1,100,200,600,1800,500,2000", none)
+}
+
+// Ten words and 50 characters, of which four words and 17 characters are a repeat.
+const sample = "Shut the lid now. Sign off-site. Shut the lid now."
+
+fn compared(text: Str, entries: Str) -> Comparison {
+  compare(Document.read(text, :wrapped), offers.read(entries), past())
+}
+
+test "the highest rate isn't always the best offer" {
+  ranked = compared(sample, """
+    [\{"client": "high", "rate": 1.2, "per": "word", "of": "source", "repeat_discount": 100},
+     \{"client": "low", "rate": 0.5, "per": "word", "of": "translation"},
+     \{"client": "split", "rate": 1, "per": "word", "of": "source", "hyphens": "split"},
+     \{"client": "tied", "rate": 5, "per": "line", "of": "source", "characters": 25}]
+    """)
+  expect ranked.quotes.map(it => "{ranked.place_of(it)} {it.offer.client} {it.fee} {it.hourly}")
+    == ["1 split 11.00 110.00", "2 low 10.00 100.00", "2 tied 10.00 100.00", "4 high 7.20 72.00"]
+}
+
+test "a translation is estimated by the ratio that suits the client's rules" {
+  ranked = compared(sample, """
+    [\{"client": "A", "rate": 1, "per": "character", "of": "translation", "spaces": "ignored"},
+     \{"client": "B", "rate": 1, "per": "character", "of": "translation"}]
+    """)
+  expect ranked.quotes[0].count == Count { first: 27 * 4, repeated: 14 * 4 }
+  expect ranked.quotes[1].count == Count { first: 33 * 3, repeated: 17 * 3 }
+}
+
+test "any text is either quoted for or has no words" (
+  text: Text,
+  measure: counting.Measure,
+  side: offers.Side,
+  repeat_discount: offers.Discount,
+) {
+  plain = offers.read(`[{"client": "A", "rate": 1, "per": "word", "of": "source"}]`)[0]
+  offer = Offer { ..plain, measure, side, repeat_discount }
+  twice = Document.read("{text}\n\n{text}", :wrapped)
+  if twice.count(counting.plain_words).total() == 0 {
+    expect compare(twice, [offer], past()) fails NoWords {}
+  } else {
+    expect compare(twice, [offer], past()).quotes[0].fee >= 1
+  }
+}
