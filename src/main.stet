@@ -2,15 +2,27 @@
 import cli
 import io
 import system
+import ./billing
+import ./comparison
 import ./document { Document }
+import ./history { History }
+import ./offers
 import ./report
 
 // Measures a translation job in each client's billing unit, and compares their offers.
 type Command =
-  | count(text: cli.File, CountOptions)  // count a text's words and characters
+  | count(text: cli.File, CountOptions)      // count a text as a word processor would
+  | compare(text: cli.File, CompareOptions)  // rank the offers for a text by hourly earnings
 
 data CountOptions {
   repeats: Bool,             // also list the sentences that are repeated
+  paragraph_per_line: Bool,  // end a paragraph at every line break, and not only at a blank line
+}
+
+data CompareOptions {
+  offers: cli.File,          // each client's rate and counting rules, in JSON
+  history: cli.File,         // your past jobs, in CSV
+  pair: Text?,               // use only the past jobs in this language pair
   paragraph_per_line: Bool,  // end a paragraph at every line break, and not only at a blank line
 }
 
@@ -19,8 +31,12 @@ Command is cli.Cli
 // What's wrong with one of the user's files, in her words.
 type BadInput { message: Text }
 
+fn bad_file(file: cli.File, message: Str) -> BadInput {
+  BadInput { message: "{file.text()}: {message}" }
+}
+
 fn read_file(file: cli.File) -> Text {
-  not_text = BadInput { message: "{file.text()}: this isn't plain text in UTF-8" }
+  not_text = bad_file(file, "this isn't plain text in UTF-8")
   text = io.read_text(file.path()) catch e {
     fail if e.reason is :not_utf8 { not_text } else { BadInput { message: e.unquoted() } }
   }
@@ -41,9 +57,31 @@ fn count(file: cli.File, options: CountOptions) -> Text {
   if options.repeats { "{counts}\n{report.repeats(text)}" } else { counts }
 }
 
+fn compare(file: cli.File, options: CompareOptions) -> Text {
+  text = read_document(file, options.paragraph_per_line)
+  offers_text = read_file(options.offers)
+  history_text = read_file(options.history)
+
+  {
+    offered = offers.read(offers_text)
+    past = History.read(history_text, options.pair)
+    report.comparison_of(comparison.compare(text, offered, past))
+  } catch e {
+    fail match e {
+      offers.BadOffers(bad) => bad_file(options.offers, bad.message)
+      history.BadHistory(bad) => bad_file(options.history, bad.message)
+      comparison.NoWords(_) => bad_file(file, "there are no words to translate")
+      billing.TooLarge(_) => BadInput {
+        message: "a figure is too large: check the offers and the history",
+      }
+    }
+  }
+}
+
 fn run(command: Command) -> Text {
   match command {
     :count(text, options) => count(text, options)
+    :compare(text, options) => compare(text, options)
   }
 }
 

@@ -1,7 +1,10 @@
 // Lays out what the commands print.
 import unicode
-import ./counting
+import ./comparison { Comparison, Quote }
+import ./counting { Measure }
 import ./document { Count, Document }
+import ./history { Ratio }
+import ./offers { Offer, Rate }
 
 pub fn plain_counts(text: Document) -> Text {
   rows: List<List<Text>> = [
@@ -24,3 +27,92 @@ pub fn repeats(text: Document) -> Text {
 
   unicode.format_table([["Repeats", "Sentence"]] + rows, [:right, :left])
 }
+
+pub fn comparison_of(compared: Comparison) -> Text {
+  sections = [
+    "Offers by estimated earnings per working hour\n{ranking(compared)}",
+    "Counts by each client's rules\n{client_counts(compared.quotes)}",
+    "What the estimates (est.) rest on\n{grounds(compared)}",
+  ]
+  sections.join("\n")
+}
+
+fn labeled(figure: Str, is_estimate: Bool) -> Text {
+  if is_estimate { "est. {figure}" } else { figure }
+}
+
+fn ranking(compared: Comparison) -> Text {
+  var rows: List<List<Text>> = [["#", "Client", "Per hour", "Fee", "Billed", "Unit", "Rate"]]
+  for quote in compared.quotes {
+    rows.push([
+      "{compared.place_of(quote)}",
+      quote.offer.client,
+      labeled(quote.hourly.text().with_commas(), true),
+      labeled(quote.fee.text().with_commas(), quote.is_estimate()),
+      labeled(quote.quantity.text().with_commas(), quote.is_estimate()),
+      unit_name(quote.offer),
+      rate_text(quote.offer.rate),
+    ])
+  }
+
+  unicode.format_table(rows, [:right, :left, :right, :right, :right, :left, :right])
+}
+
+fn unit_name(offer: Offer) -> Text { "{offer.side.adjective} {offer.unit.name}" }
+
+// A rate shows its cents, and its other two places only if it needs them.
+fn rate_text(rate: Rate) -> Text { rate.text().with_commas().trim_suffix("00") }
+
+fn client_counts(quotes: [Quote]) -> Text {
+  var rows: List<List<Text>> = [
+    ["Client", "Counted", "In all", "In repeats", "Discount", "Per unit"],
+  ]
+  for quote in quotes {
+    rows.push([
+      quote.offer.client,
+      rules_text(quote.offer.measure),
+      labeled(quote.count.total().with_commas(), quote.is_estimate()),
+      labeled(quote.count.repeated.with_commas(), quote.is_estimate()),
+      "{quote.offer.repeat_discount.text().without_trailing_zeros()}%",
+      quote.offer.unit_size.with_commas(),
+    ])
+  }
+
+  unicode.format_table(rows, [:left, :left, :right, :right, :right, :right])
+}
+
+fn rules_text(measure: Measure) -> Text {
+  hyphens = match measure {
+    :words(rules) => if rules.splits_at_hyphens { ", split at hyphens" } else { "" }
+    :characters(rules) => if rules.counts_hyphens { "" } else { ", no hyphens" }
+  }
+
+  "{measure_name(measure)}{hyphens}"
+}
+
+fn measure_name(measure: Measure) -> Str {
+  match measure {
+    :words(_) => "words"
+    :characters(rules) if rules.counts_spaces => "characters with spaces"
+    :characters(_) => "characters without spaces"
+  }
+}
+
+fn grounds(compared: Comparison) -> Text {
+  work = compared.work
+  words = work.source_words.with_noun("source word", "source words")
+  time = "{(work.minutes() / 60).with_commas()} h {(work.minutes() % 60).zero_pad(2)} min"
+  pace = "{work.words_per_hour().with_commas()} an hour, as in {past_jobs(work.pace)}"
+  var lines: List<Text> = ["Time: {labeled(time, true)} for {words}, at {pace}.\n"]
+
+  for quote in compared.quotes {
+    growth = quote.growth else continue
+    percent = (F64(growth.outcome) / F64(growth.source) * 100.0).to_fixed(1)
+    name = measure_name(quote.offer.measure)
+    _ = lines.push_unique("Length: {percent}% of the source's {name}, as in {past_jobs(growth)}.\n")
+  }
+
+  lines.join("")
+}
+
+fn past_jobs(ratio: Ratio) -> Text { ratio.jobs.with_noun("past job", "past jobs") }
