@@ -1,7 +1,7 @@
 // Turns a count into what a client is billed. A Decimal's `units` are its last place: hundredths
 // of a quantity, of a percent or of money, and ten-thousandths of a rate.
 import ./document { Count }
-import ./offers { Offer, OfferedRate, Quantity }
+import ./offers { Offer, OfferedRate, PositiveQuantity, Quantity }
 
 pub type Money = Decimal(2)
 
@@ -45,10 +45,27 @@ spec fn covers(hundredths: Int, count: Count, offer: Offer) -> Bool {
 pub fn fee(rate: OfferedRate, quantity: Quantity) -> Money {
   require quantity >= 0
 
-  // It's the rate times the quantity, to the nearest cent, with half a cent rounded up.
-  claim if succeeds {
-    result.units == (rate.units * quantity.units + 5_000) / 10_000
-  }
+  claim if succeeds { result.units == cents_for(rate, quantity) }
 
   Money.units(quantity.units.mul_div(rate.units, 10_000, :half_up) else fail TooLarge {})
+}
+
+// The rate times the quantity, to the nearest cent, with half a cent rounded up.
+pub spec fn cents_for(rate: OfferedRate, quantity: Quantity) -> Int {
+  (rate.units * quantity.units + 5_000) / 10_000
+}
+
+// Returns the rate at which a client who is billed `other` units would pay as much as `rate` does
+// for `quantity`.
+pub fn matching_rate(
+  rate: OfferedRate,
+  quantity: PositiveQuantity,
+  other: PositiveQuantity,
+) -> OfferedRate {
+  // It's the lowest rate that comes to as much, before either fee is rounded.
+  claim if succeeds {
+    (result.units - 1) * other.units < rate.units * quantity.units <= result.units * other.units
+  }
+
+  rate.mul_div(quantity.units, other.units, :ceiling) else fail TooLarge {}
 }

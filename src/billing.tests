@@ -39,3 +39,16 @@ test "a fee is rounded to the nearest cent" {
 test "a fee that's too large to hold is refused" {
   expect fee(900_000_000_000_000, 1000) fails TooLarge {}
 }
+
+test "a matching rate is rounded up" {
+  expect matching_rate(0.12, 1000, 125) == 0.96
+  expect matching_rate(0.10, 100, 30) == 0.3334
+  expect matching_rate(0.0001, 0.01, 1_000_000) == 0.0001
+}
+
+test "a client who counts the same way matches at the same rate" (
+  rate: OfferedRate,
+  quantity: PositiveQuantity,
+) {
+  expect matching_rate(rate, quantity, quantity) == rate
+}

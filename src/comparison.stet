@@ -4,7 +4,7 @@ import ./counting
 import ./document { Count, Document }
 import ./estimates { Work }
 import ./history { History, Ratio }
-import ./offers { Offer, PositiveQuantity }
+import ./offers { Offer, OfferedRate, PositiveQuantity }
 
 pub data Quote {
   offer: Offer,
@@ -17,6 +17,8 @@ pub data Quote {
 
 // The quotes are in order, with the best first.
 pub data Comparison { work: Work, quotes: List<Quote> }
+
+pub data Match { rate: OfferedRate, is_estimate: Bool }
 
 pub data NoWords {}
 
@@ -51,6 +53,12 @@ pub fn compare(text: Document, offered: [Offer], past: History) -> Comparison {
 fn quote(text: Document, offer: Offer, past: History, work: Work) -> Quote {
   claim if succeeds { result.offer == offer }
 
+  claim if succeeds {
+    result.quantity == billing.billed_quantity(result.count, offer)
+      and result.fee == billing.fee(offer.rate, result.quantity)
+      and result.hourly == work.hourly(result.fee)
+  }
+
   // A quote is an estimate if the client pays for the translation. Any other is of the text itself.
   claim if succeeds { result.is_estimate() == (offer.side == :translation) }
   claim if succeeds and not result.is_estimate() { result.count == text.count(offer.measure) }
@@ -67,4 +75,23 @@ fn quote(text: Document, offer: Offer, past: History, work: Work) -> Quote {
 // Offers that pay the same share a place.
 pub fn Comparison.place_of(self, ranked: Quote) -> Int {
   1 + @quotes.count(other => other.fee > ranked.fee)
+}
+
+// Returns the rate to ask of `other`'s client, in their unit and by their rules, to earn as much as
+// from this quote.
+pub fn Quote.match_in(self, other: Quote) -> Match {
+  // She's never worse off for asking it.
+  claim if succeeds {
+    billing.cents_for(result.rate, other.quantity) >= billing.cents_for(@offer.rate, @quantity)
+  }
+
+  // It's an estimate if either count is.
+  claim if succeeds {
+    result.is_estimate == (@is_estimate() or other.is_estimate())
+  }
+
+  Match {
+    rate: billing.matching_rate(@offer.rate, @quantity, other.quantity),
+    is_estimate: @is_estimate() or other.is_estimate(),
+  }
 }

@@ -47,3 +47,32 @@ test "any text is either quoted for or has no words" (
     expect compare(twice, [offer], past()).quotes[0].fee >= 1
   }
 }
+
+data Terms {
+  rate: u16,
+  unit_size: u8,
+  side: offers.Side,
+  measure: counting.Measure,
+  repeat_discount: offers.Discount,
+  bills_whole_units: Bool,
+}
+
+fn Terms.offer(self, client: Str) -> Offer {
+  Offer {
+    client,
+    rate: offers.Rate.units(Int(@rate) + 1),
+    unit: :line,
+    side: @side,
+    measure: @measure,
+    unit_size: Int(@unit_size) + 1,
+    repeat_discount: @repeat_discount,
+    round_up_to: if @bills_whole_units { 1 } else { 0.01 },
+  }
+}
+
+test "a client who agrees to the matching rate comes first" (one: Terms, another: Terms) {
+  text = Document.read(sample, :wrapped)
+  quotes = compare(text, [one.offer("A"), another.offer("B")], past()).quotes
+  raised = Offer { ..quotes[1].offer, rate: quotes[0].match_in(quotes[1]).rate }
+  expect compare(text, [raised, quotes[0].offer], past()).quotes[0].offer == raised
+}

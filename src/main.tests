@@ -76,6 +76,13 @@ test "compare ranks the example's offers" with scenarios {
       2  Birke   est. 41.16       21.60      16.00  source line       1.35
       3  Cedro   est. 39.79  est. 20.88  est. 0.58  translated page  36.00
 
+      Rates that would earn the same
+                 Alder, per   Birke, per       Cedro, per
+      To match  source word  source line  translated page
+      Alder               -       1.4620     est. 40.3311
+      Birke          0.1478            -     est. 37.2414
+      Cedro     est. 0.1429  est. 1.3050                -
+
       Counts by each client's rules
       Client  Counted                      In all  In repeats  Discount  Per unit
       Alder   words, split at hyphens         170          34       70%         1
@@ -134,5 +141,16 @@ test "compare says which file is wrong, and prints no figures" with scenarios {
   with_example(() => {
     write_file(file, contents)
     expect run_compare() == refused(message)
+  })
+}
+
+test "one offer for the source needs only words and hours, and has no rates to match"
+    with scenarios {
+  with_example(() => {
+    write_file("offers", `[{"client": "A", "rate": 100, "per": "word", "of": "source"}]`)
+    write_file("jobs", "hours,source_words\n2,163")
+    output = run_compare().stdout
+    expect output.contains("est. 8,150.00  16,300.00  163.00  source word  100.00")
+    expect output.contains("est. 2 h 00 min") and not output.contains("To match")
   })
 }

@@ -29,11 +29,13 @@ pub fn repeats(text: Document) -> Text {
 }
 
 pub fn comparison_of(compared: Comparison) -> Text {
-  sections = [
-    "Offers by estimated earnings per working hour\n{ranking(compared)}",
-    "Counts by each client's rules\n{client_counts(compared.quotes)}",
-    "What the estimates (est.) rest on\n{grounds(compared)}",
-  ]
+  var sections: List<Text> = ["Offers by estimated earnings per working hour\n{ranking(compared)}"]
+  if compared.quotes.size > 1 {
+    sections.push("Rates that would earn the same\n{matching_rates(compared.quotes)}")
+  }
+
+  sections.push("Counts by each client's rules\n{client_counts(compared.quotes)}")
+  sections.push("What the estimates (est.) rest on\n{grounds(compared)}")
   sections.join("\n")
 }
 
@@ -56,6 +58,26 @@ fn ranking(compared: Comparison) -> Text {
   }
 
   unicode.format_table(rows, [:right, :left, :right, :right, :right, :left, :right])
+}
+
+fn matching_rates(quotes: [Quote]) -> Text {
+  var rows: List<List<Text>> = [
+    [""] + quotes.map(quote => "{quote.offer.client}, per"),
+    ["To match"] + quotes.map(quote => unit_name(quote.offer)),
+  ]
+  for row, quote in quotes {
+    var cells: List<Text> = [quote.offer.client]
+    for column, other in quotes {
+      found = quote.match_in(other)
+      cells.push(
+        if column == row { "-" } else { labeled(rate_text(found.rate), found.is_estimate) }
+      )
+    }
+
+    rows.push(cells)
+  }
+
+  unicode.format_table(rows, [:left] + List.filled(quotes.size, unicode.Align.right))
 }
 
 fn unit_name(offer: Offer) -> Text { "{offer.side.adjective} {offer.unit.name}" }
