@@ -1,8 +1,6 @@
 // Splits a paragraph into sentences. A false break is the costly mistake: it would make the start
-// of "Ask Dr. Jones." a repeat after "Ask Dr. Smith.". So Unicode's rules only propose the breaks,
-// and a doubtful one isn't taken.
+// of "Ask Dr. Jones." a repeat after "Ask Dr. Smith.". So a doubtful break isn't taken.
 import unicode
-import extra/ucd/breaks
 import ./counting { kind_of }
 
 // Those that `may_be_abbreviation` wouldn't know by their shape.
@@ -16,7 +14,7 @@ const abbreviations: List<Text> = [
 // Each sentence keeps the spaces that follow it, so together they are the whole paragraph.
 pub fn sentences_of(paragraph: Str) -> List<Text> {
   var sentences = List<Text>(), sentence = "", previous: Str = ""
-  for piece in breaks.sentences(paragraph) {
+  for piece in split_after_stops(paragraph) {
     if surely_ends(previous) and surely_begins(piece) { sentences.push(replace(edit sentence, "")) }
     sentence.add(piece)
     previous = piece
@@ -27,12 +25,50 @@ pub fn sentences_of(paragraph: Str) -> List<Text> {
   sentences
 }
 
+// A wide stop, as in Chinese and Japanese, needs no space after it.
+type Position = in_text | after_stop | after_wide_stop | after_stop_and_space
+
+// Splits wherever a sentence might end: after a stop, any closing quotes or brackets, and spaces.
+fn split_after_stops(paragraph: Str) -> List<Str> {
+  var pieces = List<Str>(), start = 0, position = Position.in_text
+  for (at, c) in unicode.char_indices(paragraph) {
+    next = position.after(c)
+    if next == :in_text and position is :after_wide_stop | :after_stop_and_space {
+      pieces.push(paragraph[start..at])
+      start = at
+    }
+
+    position = next
+  }
+
+  pieces.push(paragraph[start..])
+  pieces
+}
+
+fn Position.after(self, c: Char) -> Position {
+  if is_wide_stop(c) { return :after_wide_stop }
+
+  // The last three are Arabic's question mark, and the full stops of Urdu and Hindi.
+  if c is '.' | '!' | '?' | '\u{61f}' | '\u{6d4}' | '\u{964}' { return :after_stop }
+  if c.is_space() and self != :in_text { return :after_stop_and_space }
+
+  closes = unicode.category(c) is :close_punctuation | :final_punctuation or c is '"' | '\''
+  match self {
+    // German closes a quote with the marks that open one in English and French.
+    :after_stop if closes or unicode.category(c) == :initial_punctuation => :after_stop
+    :after_wide_stop if closes => :after_wide_stop
+    else => :in_text
+  }
+}
+
+fn is_wide_stop(c: Char) -> Bool { c is '。' | '！' | '？' }
+
 fn surely_ends(piece: Str) -> Bool {
   last_word = unicode.words(piece).last() else return false
-  if last_word.chars.any(c => c is '。' | '！' | '？') { return true }
+  if last_word.chars.any(c => is_wide_stop(c)) { return true }
 
-  // With no space it's the middle of something like a URL. A no-break space ties two words.
-  if not piece.ends_with(" ") and not piece.ends_with("\t") { return false }
+  // A no-break space ties two words together.
+  if piece.ends_with("\u{a0}") or piece.ends_with("\u{202f}") { return false }
 
   (before_stop, some(_)) = last_word.cut_last('.') else return true
   not may_be_abbreviation(before_stop)

@@ -7,6 +7,13 @@ test "a stop, a question mark or an exclamation mark ends a sentence" {
   expect sentences_of("Идёт дождь. Мы дома.") == ["Идёт дождь. ", "Мы дома."]
 }
 
+test "a closing quote stays with its sentence, and an opening one goes with the next" {
+  expect sentences_of("„Es regnet.“ »Wir bleiben.« Gut")
+    == ["„Es regnet.“ ", "»Wir bleiben.« ", "Gut"]
+  expect sentences_of("「雨です。」“好。”好") == ["「雨です。」", "“好。”", "好"]
+  expect sentences_of("बारिश है। हम घर पर हैं।") == ["बारिश है। ", "हम घर पर हैं।"]
+}
+
 test "a doubtful break isn't taken" {
   sentence = each(
     "Ask Dr. Smith or Prof. Jones.",
