@@ -18,6 +18,7 @@ test "a sentence that differs at all is new" {
 
 test "no part of a new sentence is a repeat" {
   expect words("Ask Dr. Smith first. Ask Dr. Jones first.").repeated == 0
+  expect words(`"Stop!" Ann said quietly. "Why?" Ann said quietly.`).repeated == 0
   expect words("Clean the\nMachine.\n\nUnplug the\nMachine.").repeated == 0
 }
 

@@ -47,9 +47,7 @@ fn split_after_stops(paragraph: Str) -> List<Str> {
 
 fn Position.after(self, c: Char) -> Position {
   if is_wide_stop(c) { return :after_wide_stop }
-
-  // The last three are Arabic's question mark, and the full stops of Urdu and Hindi.
-  if c is '.' | '!' | '?' | '\u{61f}' | '\u{6d4}' | '\u{964}' { return :after_stop }
+  if is_stop(c) { return :after_stop }
   if c.is_space() and self != :in_text { return :after_stop_and_space }
 
   closes = unicode.category(c) is :close_punctuation | :final_punctuation or c is '"' | '\''
@@ -61,17 +59,26 @@ fn Position.after(self, c: Char) -> Position {
   }
 }
 
+// The escapes are Arabic's question mark, and the full stops of Urdu and Hindi.
+fn is_stop(c: Char) -> Bool {
+  c is '.' | '!' | '?' | '\u{61f}' | '\u{6d4}' | '\u{964}' or is_wide_stop(c)
+}
+
 fn is_wide_stop(c: Char) -> Bool { c is '。' | '！' | '？' }
 
 fn surely_ends(piece: Str) -> Bool {
   last_word = unicode.words(piece).last() else return false
-  if last_word.chars.any(c => is_wide_stop(c)) { return true }
 
   // A no-break space ties two words together.
   if piece.ends_with("\u{a0}") or piece.ends_with("\u{202f}") { return false }
 
-  (before_stop, some(_)) = last_word.cut_last('.') else return true
-  not may_be_abbreviation(before_stop)
+  (before_stop, after_stop) = last_word.cut_last('.')
+  if after_stop is some(closers) and not closers.chars.any(c => is_stop(c)) {
+    return not may_be_abbreviation(before_stop)
+  }
+
+  // Any other stop may be inside a quote that the sentence goes on from: "Stop!" Ann said.
+  last_word.chars.last() is some(last) and is_stop(last)
 }
 
 // The word comes without its full stop.

@@ -1,6 +1,6 @@
 test "a stop, a question mark or an exclamation mark ends a sentence" {
-  expect sentences_of(`It rains.  Does it? "Yes!" Élise knows`)
-    == ["It rains.  ", "Does it? ", `"Yes!" `, "Élise knows"]
+  expect sentences_of(`It rains.  Does it? Yes! Élise knows`)
+    == ["It rains.  ", "Does it? ", "Yes! ", "Élise knows"]
   expect sentences_of("It was 1999. (We left.) ¿Qué pasa?")
     == ["It was 1999. ", "(We left.) ", "¿Qué pasa?"]
   expect sentences_of("雨です。寒いですか？はい。") == ["雨です。", "寒いですか？", "はい。"]
@@ -10,7 +10,8 @@ test "a stop, a question mark or an exclamation mark ends a sentence" {
 test "a closing quote stays with its sentence, and an opening one goes with the next" {
   expect sentences_of("„Es regnet.“ »Wir bleiben.« Gut")
     == ["„Es regnet.“ ", "»Wir bleiben.« ", "Gut"]
-  expect sentences_of("「雨です。」“好。”好") == ["「雨です。」", "“好。”", "好"]
+  expect sentences_of("「雨です。」と言った。“好”是3.5。好")
+    == ["「雨です。」と言った。", "“好”是3.5。", "好"]
   expect sentences_of("बारिश है। हम घर पर हैं।") == ["बारिश है। ", "हम घर पर हैं।"]
 }
 
@@ -28,6 +29,7 @@ test "a doubtful break isn't taken" {
     "See para. 5 of the law.",
     "Wait... Now go.",
     `"Stop!" she said.`,
+    `"Stop!" Ann said.`,
     "« Arrête ! » Elle partit.",
     "Open example.org/?Page=2 now.",
     "Ask the Archbp.\u{a0}Smith.",
