@@ -23,6 +23,11 @@ pub fn billed_quantity(count: Count, offer: Offer) -> Quantity {
   // Whatever the discount, every first appearance is paid for in full.
   claim if succeeds { result.units * offer.unit_size >= count.first * 100 }
 
+  // It's refused only if it's within a step of the largest Quantity, or above it.
+  claim if fails {
+    not covers(Int.max_value() - offer.round_up_to.units, count, offer)
+  }
+
   repeat_price = full_price - offer.repeat_discount.units
   weighted = i128(count.first) * full_price + i128(count.repeated) * repeat_price
   hundredths = divide_up(weighted, i128(offer.unit_size) * 100)
@@ -46,6 +51,7 @@ pub fn fee(rate: OfferedRate, quantity: Quantity) -> Money {
   require quantity >= 0
 
   claim if succeeds { result.units == cents_for(rate, quantity) }
+  claim fails == (cents_for(rate, quantity) > Int.max_value())
 
   Money.units(quantity.units.mul_div(rate.units, 10_000, :half_up) else fail TooLarge {})
 }
@@ -66,6 +72,8 @@ pub fn matching_rate(
   claim if succeeds {
     (result.units - 1) * other.units < rate.units * quantity.units <= result.units * other.units
   }
+
+  claim fails == (rate.units * quantity.units > Int.max_value() * other.units)
 
   rate.mul_div(quantity.units, other.units, :ceiling) else fail TooLarge {}
 }

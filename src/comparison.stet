@@ -62,6 +62,9 @@ fn quote(text: Document, offer: Offer, past: History, work: Work) -> Quote {
   // A quote is an estimate if the client pays for the translation. Any other is of the text itself.
   claim if succeeds { result.is_estimate() == (offer.side == :translation) }
   claim if succeeds and not result.is_estimate() { result.count == text.count(offer.measure) }
+  claim if succeeds and result.growth is some(ratio) {
+    result.count == estimates.translated_count(text.count(offer.measure), ratio)
+  }
 
   source = text.count(offer.measure)
   growth: Ratio? = if offer.side == :translation { past.growth(offer.measure) } else { none }
