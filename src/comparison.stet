@@ -44,9 +44,16 @@ pub fn compare(text: Document, offered: [Offer], past: History) -> Comparison {
   source_words = text.count(counting.plain_words).total()
   if source_words == 0 { fail NoWords {} }
 
-  // The work is the same whoever pays for it, so the best fee is also the best by the hour.
   work = Work { source_words, pace: past.pace() }
   quotes = offered.map(offer => quote(text, offer, past, work))
+
+  // The work is the same whoever pays for it, so the best fee is also the best by the hour.
+  prove every one in quotes {
+    every other in quotes {
+      if one.fee >= other.fee { one.hourly >= other.hourly }
+    }
+  }
+
   Comparison { work, quotes: quotes.sorted_by(each => -each.fee.units) }
 }
 

@@ -31,8 +31,7 @@ fn Document.of_sentences(written: [Text]) -> Document {
   claim result.sentences.size == written.size
 
   var marked = List<Sentence>(), seen = Set<Text>()
-  for done, text in written {
-    invariant marked.size == done and are_repeats_marked(marked)
+  for text in written {
     invariant every key: Text {
       seen.has(key) == any earlier in marked { earlier.wording == key }
     }
