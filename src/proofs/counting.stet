@@ -1,0 +1,78 @@
+// What follows from the rules for counting.
+part of counting
+
+// A client who splits at hyphens never pays for fewer words than one who joins, and pays for at
+// most one more for each hyphen.
+pub proof fn splitting_only_adds_words(kinds: [Kind], joins: WordRules, splits: WordRules) {
+  require not joins.splits_at_hyphens, splits.splits_at_hyphens
+
+  claim words_in(kinds, joins) <= words_in(kinds, splits)
+  claim words_in(kinds, splits) <= words_in(kinds, joins) + kinds.count(kind => kind == :hyphen)
+
+  splitting_so_far(kinds, joins, splits)
+}
+
+proof fn splitting_so_far(kinds: [Kind], joins: WordRules, splits: WordRules) {
+  require not joins.splits_at_hyphens, splits.splits_at_hyphens
+  decreases kinds.size
+
+  claim if ends_in_word(kinds, splits) { ends_in_word(kinds, joins) }
+  claim words_in(kinds, joins) <= words_in(kinds, splits)
+
+  // A hyphen that has just split a word is counted before the word that follows it.
+  claim words_in(kinds, splits)
+      + (if ends_in_word(kinds, joins) and not ends_in_word(kinds, splits) { 1 } else { 0 })
+    <= words_in(kinds, joins) + kinds.count(kind => kind == :hyphen)
+
+  if kinds.last() is some(last) {
+    before = kinds[..kinds.size - 1]
+    splitting_so_far(before, joins, splits)
+    one_more_character(before, last, joins)
+    one_more_character(before, last, splits)
+    prove kinds == before + [last]
+  }
+}
+
+// A text with a letter has something to count by any rules, and never more words than letters.
+pub proof fn letters_always_count(kinds: [Kind], measure: Measure) {
+  decreases kinds.size
+
+  claim if kinds.has(:letter) or kinds.has(:ideograph) { count_by_rules(measure, kinds) >= 1 }
+  claim if measure is :words(_) {
+    count_by_rules(measure, kinds) <= kinds.count(kind => kind is :letter | :ideograph)
+  }
+
+  if kinds.last() is some(last) {
+    before = kinds[..kinds.size - 1]
+    letters_always_count(before, measure)
+    if measure is :words(rules) { one_more_character(before, last, rules) }
+    prove kinds == before + [last]
+  }
+}
+
+spec fn ends_in_word(kinds: [Kind], rules: WordRules) -> Bool {
+  runs = kinds.split_where(kind => separates_words(kind, rules))
+  runs[runs.size - 1].has(:letter)
+}
+
+proof fn one_more_character(kinds: [Kind], next: Kind, rules: WordRules) {
+  decreases kinds.size
+
+  claim words_in(kinds + [next], rules)
+    == words_in(kinds, rules)
+      + if next == :ideograph or (next == :letter and not ends_in_word(kinds, rules)) {
+        1
+      } else {
+        0
+      }
+
+  claim ends_in_word(kinds + [next], rules)
+    == (next == :letter or (ends_in_word(kinds, rules) and not separates_words(next, rules)))
+
+  if kinds.find_where(kind => separates_words(kind, rules)) is some(end) {
+    one_more_character(kinds[end + 1..], next, rules)
+    prove (kinds + [next]).find_where(kind => separates_words(kind, rules)) == end
+    prove (kinds + [next])[end + 1..] == kinds[end + 1..] + [next]
+    prove (kinds + [next])[..end] == kinds[..end]
+  }
+}
