@@ -10,7 +10,8 @@ pub type Kind =
   | space
   | hyphen
   | dash
-  | symbol  // punctuation, and anything else
+  | wide_stop  // ends a Chinese or Japanese sentence, with no space after it
+  | symbol     // punctuation, and anything else
 
 // What is counted, and by which rules.
 pub type Measure = words(WordRules) | characters(CharacterRules)
@@ -27,12 +28,15 @@ pub fn kind_of(c: Char) -> Kind {
   if c.is_space() { return :space }
   if c is '-' | '\u{2010}' | '\u{2011}' { return :hyphen }
   if c is '\u{2012}'..='\u{2015}' { return :dash }
+  if is_wide_stop(c) { return :wide_stop }
 
   is_number = unicode.category(c) is :decimal_number | :letter_number | :other_number
   if not unicode.is_letter(c) and not is_number { return :symbol }
 
   if unicode.script(c) is :han | :hiragana | :katakana { :ideograph } else { :letter }
 }
+
+pub fn is_wide_stop(c: Char) -> Bool { c is '。' | '！' | '？' }
 
 // Returns one kind for each character that a reader sees. A letter with its accents is one, and so
 // is an emoji that's made of several parts.
@@ -72,7 +76,7 @@ spec fn words_in(kinds: [Kind], rules: WordRules) -> Int {
 }
 
 spec fn separates_words(kind: Kind, rules: WordRules) -> Bool {
-  kind is :space | :dash | :ideograph or (kind == :hyphen and rules.splits_at_hyphens)
+  kind is :space | :dash | :wide_stop | :ideograph or (kind == :hyphen and rules.splits_at_hyphens)
 }
 
 fn count_characters(kinds: [Kind], rules: CharacterRules) -> Size {
@@ -83,7 +87,7 @@ fn count_characters(kinds: [Kind], rules: CharacterRules) -> Size {
     is_counted = match kind {
       :space => rules.counts_spaces
       :hyphen => rules.counts_hyphens
-      :letter | :ideograph | :dash | :symbol => true
+      :letter | :ideograph | :dash | :wide_stop | :symbol => true
     }
 
     if is_counted { count += 1 }
@@ -106,7 +110,7 @@ fn count_words(kinds: [Kind], rules: WordRules) -> Size {
     if kind == :ideograph or (kind == :letter and not is_in_word) { count += 1 }
     is_in_word = match kind {
       :letter => true
-      :space | :dash | :ideograph => false
+      :space | :dash | :wide_stop | :ideograph => false
       :hyphen => is_in_word and not rules.splits_at_hyphens
       :symbol => is_in_word
     }

@@ -12,7 +12,7 @@ test "a hyphen at the edge of a word adds no word" {
   expect count(each(plain_words, split_words), "Ein- und Ausgang - bei -5 Grad") == 6
 }
 
-test "punctuation isn't a word, and only a dash splits one" {
+test "punctuation isn't a word, and a dash splits one" {
   expect count(plain_words, "« Bonjour\u{a0}! »") == 1
   expect count(plain_words, "don't pay 1,000.50 and/or more") == 5
   expect count(plain_words, "this—that") == 2
@@ -22,6 +22,12 @@ test "punctuation isn't a word, and only a dash splits one" {
 test "each Chinese or Japanese character is a word" {
   expect count(plain_words, "翻訳はPDFです。") == 6
   expect count(plain_words, "한국어 번역") == 2
+}
+
+test "a Chinese or Japanese stop ends a word, and is a character" {
+  text = "PDF{each("。", "！", "？")}{each("Word", "word")}"
+  expect count(each(plain_words, split_words), text) == 2
+  expect count(without_spaces, text) == 8
 }
 
 test "spaces and hyphens are characters, as the client says" {

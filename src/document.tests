@@ -48,3 +48,64 @@ test "counts match a model that knows the sentences" (samples: List<(Sample, Boo
   expect Document.read(text, :wrapped).count(counting.without_spaces).repeated
     == repeated_characters
 }
+
+// The model counts each paragraph whole, and knows nothing of sentences.
+fn counts_add_up(text: Str, layout: Layout) -> Bool {
+  document = Document.read(text, layout)
+  whole = paragraphs.paragraphs_of(text, layout).map(paragraph => counting.kinds_of(paragraph))
+  every_measure().all(measure => {
+    document.count(measure).total() == whole.sum(kinds => Int(measure.count(kinds)))
+  })
+}
+
+fn every_measure() -> List<Measure> {
+  var measures = List<Measure>()
+  for hyphens in [false, true] {
+    measures.push(:words(counting.WordRules { splits_at_hyphens: hyphens }))
+    for counts_spaces in [false, true] {
+      measures.push(:characters(counting.CharacterRules { counts_spaces, counts_hyphens: hyphens }))
+    }
+  }
+
+  measures
+}
+
+// What can stand at a sentence's edge. U+0600 is a sign that joins the character after it.
+table Edge  | text: Str {
+  word      | "water"
+  name      | "Smith"
+  ideograph | "雨"
+  hyphen    | "-"
+  stop      | ". "
+  question  | "?"
+  wide_stop | "。"
+  bracket   | "」"
+  space     | " "
+  line      | "\n"
+  accent    | "\u{301}"
+  joiner    | "\u{200d}"
+  selector  | "\u{fe0f}"
+  skin_tone | "\u{1f3fd}"
+  prefix    | "\u{600}"
+}
+
+test "the sentences add up to the paragraphs, whatever is around a stop" {
+  stop = each(". ", "? ", "。", "！ ")
+  for before in Edge.all {
+    for after in Edge.all {
+      text = "water{before.text}{stop}{after.text}Smith"
+      expect counts_add_up(text, :wrapped)
+    }
+  }
+}
+
+test "the sentences add up to the paragraphs, in any mix of edges" (
+  edges: List<Edge>,
+  layout: Layout,
+) {
+  expect counts_add_up(edges.map(edge => edge.text).join(""), layout)
+}
+
+test "the sentences add up to the paragraphs, in any text" (parts: List<Text>, layout: Layout) {
+  expect counts_add_up(parts.join(each("", "? ", "。")), layout)
+}

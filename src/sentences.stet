@@ -1,7 +1,7 @@
 // Splits a paragraph into sentences. A false break is the costly mistake: it would make the start
 // of "Ask Dr. Jones." a repeat after "Ask Dr. Smith.". So a doubtful break isn't taken.
 import unicode
-import ./counting { kind_of }
+import ./counting { is_wide_stop, kind_of }
 
 // Those that `may_be_abbreviation` wouldn't know by their shape.
 const abbreviations: List<Text> = [
@@ -33,7 +33,8 @@ fn split_after_stops(paragraph: Str) -> List<Str> {
   var pieces = List<Str>(), start = 0, position = Position.in_text
   for (at, c) in unicode.char_indices(paragraph) {
     next = position.after(c)
-    if next == :in_text and position is :after_wide_stop | :after_stop_and_space {
+    is_past_stop = next == :in_text and position is :after_wide_stop | :after_stop_and_space
+    if is_past_stop and is_clean_cut(paragraph, at) {
       pieces.push(paragraph[start..at])
       start = at
     }
@@ -43,6 +44,13 @@ fn split_after_stops(paragraph: Str) -> List<Str> {
 
   pieces.push(paragraph[start..])
   pieces
+}
+
+// An accent or a joiner can make a stop or a space part of a larger character. To cut there would
+// count that character twice, or split the word that it's in.
+fn is_clean_cut(paragraph: Str, at: Int) -> Bool {
+  last = paragraph[unicode.grapheme_start(paragraph, at - 1)..at]
+  last.char_count() == 1 and unicode.grapheme_start(paragraph, at) == at
 }
 
 fn Position.after(self, c: Char) -> Position {
@@ -63,8 +71,6 @@ fn Position.after(self, c: Char) -> Position {
 fn is_stop(c: Char) -> Bool {
   c is '.' | '!' | '?' | '\u{61f}' | '\u{6d4}' | '\u{964}' or is_wide_stop(c)
 }
-
-fn is_wide_stop(c: Char) -> Bool { c is '。' | '！' | '？' }
 
 fn surely_ends(piece: Str) -> Bool {
   last_word = unicode.words(piece).last() else return false

@@ -37,6 +37,11 @@ test "a doubtful break isn't taken" {
   expect sentences_of(sentence) == [sentence]
 }
 
+test "a sentence doesn't end inside a character" {
+  sentence = each("It rains. \u{301}Go", "雨です！\u{fe0f}寒い", "water\u{600}。Smith")
+  expect sentences_of(sentence) == [sentence]
+}
+
 table Piece | text: Str {
   word      | "water"
   name      | "Smith"
