@@ -109,3 +109,11 @@ test "the sentences add up to the paragraphs, in any mix of edges" (
 test "the sentences add up to the paragraphs, in any text" (parts: List<Text>, layout: Layout) {
   expect counts_add_up(parts.join(each("", "? ", "。")), layout)
 }
+
+// This is what the proof of `counting.sentences_add_up` takes as given.
+test "a paragraph is cut only between characters, and between words" (edges: List<Edge>) {
+  paragraph = edges.map(edge => edge.text).join(each("", "? ", "。"))
+  cut = sentences.sentences_of(paragraph).map(sentence => counting.kinds_of(sentence))
+  expect cut.flat_map(kinds => kinds) == counting.kinds_of(paragraph)
+  for at in 1..cut.size { expect cut[at - 1].last() is some(:space | :wide_stop) }
+}

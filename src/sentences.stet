@@ -13,8 +13,13 @@ const abbreviations: List<Text> = [
 
 // Each sentence keeps the spaces that follow it, so together they are the whole paragraph.
 pub fn sentences_of(paragraph: Str) -> List<Text> {
+  claim result.join("") == paragraph
+
   var sentences = List<Text>(), sentence = "", previous: Str = ""
-  for piece in split_after_stops(paragraph) {
+  pieces = split_after_stops(paragraph)
+  for at, piece in pieces {
+    invariant sentences.join("") + sentence == pieces[..at].join("")
+
     if surely_ends(previous) and surely_begins(piece) { sentences.push(replace(edit sentence, "")) }
     sentence.add(piece)
     previous = piece
@@ -30,8 +35,12 @@ type Position = in_text | after_stop | after_wide_stop | after_stop_and_space
 
 // Splits wherever a sentence might end: after a stop, any closing quotes or brackets, and spaces.
 fn split_after_stops(paragraph: Str) -> List<Str> {
+  claim result.join("") == paragraph
+
   var pieces = List<Str>(), start = 0, position = Position.in_text
   for (at, c) in unicode.char_indices(paragraph) {
+    invariant 0 <= start <= paragraph.size and pieces.join("") == paragraph.bytes[..start]
+
     next = position.after(c)
     is_past_stop = next == :in_text and position is :after_wide_stop | :after_stop_and_space
     if is_past_stop and is_clean_cut(paragraph, at) {

@@ -50,6 +50,45 @@ pub proof fn letters_always_count(kinds: [Kind], measure: Measure) {
   }
 }
 
+// If a paragraph is cut only between words, its sentences' counts come to its own, by any rules.
+pub proof fn sentences_add_up(sentences: [List<Kind>], measure: Measure) {
+  require every at in 0..sentences.size - 1 { ends_between_words(sentences[at]) }
+  decreases sentences.size
+
+  claim sentences.sum(kinds => count_by_rules(measure, kinds))
+    == count_by_rules(measure, sentences.flat_map(kinds => kinds))
+
+  if sentences.last() is some(last) {
+    before = sentences[..sentences.size - 1]
+    sentences_add_up(before, measure)
+    joined = before.flat_map(kinds => kinds)
+    prove joined.is_empty() or ends_between_words(joined)
+    if measure is :words(rules) { words_add_up(joined, last, rules) }
+  }
+}
+
+spec fn ends_between_words(kinds: [Kind]) -> Bool { kinds.last() is some(:space | :wide_stop) }
+
+proof fn words_add_up(start: [Kind], rest: [Kind], rules: WordRules) {
+  require start.is_empty() or ends_between_words(start)
+  decreases rest.size
+
+  claim words_in(start + rest, rules) == words_in(start, rules) + words_in(rest, rules)
+  claim ends_in_word(start + rest, rules) == ends_in_word(rest, rules)
+
+  if rest.last() is some(last) {
+    before = rest[..rest.size - 1]
+    words_add_up(start, before, rules)
+    one_more_character(before, last, rules)
+    one_more_character(start + before, last, rules)
+    prove rest == before + [last]
+    prove start + rest == (start + before) + [last]
+  } else if start.last() is some(last) {
+    one_more_character(start[..start.size - 1], last, rules)
+    prove start == start[..start.size - 1] + [last]
+  }
+}
+
 spec fn ends_in_word(kinds: [Kind], rules: WordRules) -> Bool {
   runs = kinds.split_where(kind => separates_words(kind, rules))
   runs[runs.size - 1].has(:letter)
