@@ -1,6 +1,6 @@
 // The text to translate, as sentences that know whether they've appeared before.
 import unicode
-import ./counting { Kind, Measure }
+import ./counting { Kind, Measure, count_by_rules }
 import ./paragraphs { Layout }
 import ./sentences
 
@@ -23,12 +23,32 @@ pub data Count { first: Size, repeated: Size }
 pub fn Count.total(self) -> Int { @first + @repeated }
 
 pub fn Document.read(text: Str, layout: Layout) -> Document {
-  written = paragraphs.paragraphs_of(text, layout).flat_map(each => sentences.sentences_of(each))
-  Document.of_sentences(written)
+  // It has the text's sentences in order, each with its own wording and its own characters.
+  claim if sentences_in(text, layout) returns written {
+    result.sentences.size == written.size and every at in 0..written.size {
+      result.sentences[at].wording == wording_of(written[at])
+        and result.sentences[at].kinds == counting.kinds_of(written[at])
+    }
+  }
+
+  Document.of_sentences(sentences_in(text, layout))
+}
+
+fn sentences_in(text: Str, layout: Layout) -> List<Text> {
+  // Nothing in a paragraph is lost, doubled or moved.
+  claim if paragraphs.paragraphs_of(text, layout) returns whole {
+    result.join("") == whole.join("")
+  }
+
+  paragraphs.paragraphs_of(text, layout).flat_map(each => sentences.sentences_of(each))
 }
 
 fn Document.of_sentences(written: [Text]) -> Document {
   claim result.sentences.size == written.size
+  claim every at in 0..written.size {
+    result.sentences[at].wording == wording_of(written[at])
+      and result.sentences[at].kinds == counting.kinds_of(written[at])
+  }
 
   var marked = List<Sentence>(), seen = Set<Text>()
   for text in written {
@@ -50,9 +70,10 @@ fn wording_of(sentence: Str) -> Text { unicode.nfc(unicode.words(sentence).join(
 
 pub fn Document.count(self, measure: Measure) -> Count {
   // Each sentence is counted once, on the side where it belongs.
-  claim result.first == @sentences.sum(it => if it.is_repeat { 0 } else { measure.count(it.kinds) })
+  claim result.first
+    == @sentences.sum(it => if it.is_repeat { 0 } else { count_by_rules(measure, it.kinds) })
   claim result.repeated
-    == @sentences.sum(it => if it.is_repeat { measure.count(it.kinds) } else { 0 })
+    == @sentences.sum(it => if it.is_repeat { count_by_rules(measure, it.kinds) } else { 0 })
 
   var first: Size = 0, repeated: Size = 0
   for sentence in @sentences {

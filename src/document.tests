@@ -22,6 +22,39 @@ test "no part of a new sentence is a repeat" {
   expect words("Clean the\nMachine.\n\nUnplug the\nMachine.").repeated == 0
 }
 
+// Spellings with the same number are the same to a reader, and the others only look alike.
+table Spelling | text: Str     | number: Int {
+  composed     | "café"        | 0
+  decomposed   | "cafe\u{301}" | 0
+  unaccented   | "cafe"        | 1
+  capital      | "Café"        | 2
+  with_comma   | "café,"       | 3
+  hyphenated   | "ca-fé"       | 4
+  run_together | "cafécafé"    | 5
+  squared      | "m²"          | 6
+  numbered     | "m2"          | 7
+}
+
+fn short_sentences() -> List<List<Spelling>> {
+  Spelling.all.flat_map(first => [[first]] + Spelling.all.map(second => [first, second]))
+}
+
+test "two sentences have one wording just when they have the same words in the same order" {
+  gap = each(" ", "  ", "\t", "\u{a0}")
+  for one in short_sentences() {
+    wording = wording_of(one.map(word => word.text).join(" "))
+    for other in short_sentences() {
+      is_same = one.map(word => word.number) == other.map(word => word.number)
+      expect (wording_of(other.map(word => word.text).join(gap) + gap) == wording) == is_same
+    }
+  }
+}
+
+test "a repeat is counted as it was written, and not as its first appearance was" {
+  expect Document.read("Go on.\n\nGo   on.", :wrapped).count(counting.with_spaces)
+    == Count { first: 6, repeated: 8 }
+}
+
 table Sample | text: Str          | words: Int | characters: Int {
   lid        | "Close the lid."   | 3          | 12
   lid_again  | "Close the lid!"   | 3          | 12
