@@ -33,6 +33,14 @@ pub type BadHistory { pub message: Text }
 
 // With no `pair`, all the jobs have to be in the same one.
 pub fn History.read(text: Str, pair: Str?) -> History {
+  // It has all the jobs in the pair that she asked for, and never mixes two pairs.
+  claim if succeeds and read_jobs(text) returns all {
+    match pair {
+      some(wanted) => result.jobs == all.filter(job => job.pair_key() == unicode.name_key(wanted))
+      none => result.jobs == all and every job in all { job.pair_key() == all[0].pair_key() }
+    }
+  }
+
   jobs = read_jobs(text) catch e { fail BadHistory { message: "{e}" } }
   if jobs.is_empty() { fail BadHistory { message: "there are no past jobs" } }
 
@@ -76,12 +84,18 @@ fn Job.pair_key(self) -> Text { unicode.name_key(@pair else "") }
 
 // Compares source words with the hundredths of an hour that they took.
 pub fn History.pace(self) -> Ratio {
+  claim if succeeds { @has_pace(result) }
+  claim succeeds == can_pool(@jobs.map(job => job.words_and_time()))
+
   pool(@jobs.map(job => (job.source_words, job.hours?.units)), "source_words and hours")
 }
 
 // Compares sources with their translations. Words and characters each have their own ratio, since
 // a German translation, say, has fewer words than its English source but more characters.
 pub fn History.growth(self, measure: Measure) -> Ratio {
+  claim if succeeds { @has_growth(measure, result) }
+  claim succeeds == can_pool(@jobs.map(job => job.lengths_in(measure)))
+
   (column, lengths) = match measure {
     :words(_) => ("words", @jobs.map(job => (job.source_words, job.translated_words)))
     :characters(rules) if rules.counts_spaces =>
@@ -99,6 +113,9 @@ pub fn History.growth(self, measure: Measure) -> Ratio {
 
 // A job counts only if it has both figures, or the totals would be of different jobs.
 fn pool(figures: [(Length?, Length?)], columns: Str) -> Ratio {
+  claim if succeeds { is_total_of(figures, result) }
+  claim succeeds == can_pool(figures)
+
   too_large = BadHistory { message: "the totals of {columns} are too large" }
   var source = 0, outcome = 0, jobs: Size = 0
   for figure in figures {
@@ -113,4 +130,43 @@ fn pool(figures: [(Length?, Length?)], columns: Str) -> Ratio {
   }
 
   Ratio { source, outcome, jobs }
+}
+
+pub spec fn History.has_pace(self, ratio: Ratio) -> Bool {
+  is_total_of(@jobs.map(job => job.words_and_time()), ratio)
+}
+
+pub spec fn History.has_growth(self, measure: Measure, ratio: Ratio) -> Bool {
+  is_total_of(@jobs.map(job => job.lengths_in(measure)), ratio)
+}
+
+spec fn Job.words_and_time(self) -> (Length?, Length?) { (@source_words, @hours?.units) }
+
+// The rule for hyphens makes no difference, since she doesn't record lengths both ways.
+spec fn Job.lengths_in(self, measure: Measure) -> (Length?, Length?) {
+  :characters(rules) = measure else return (@source_words, @translated_words)
+  if rules.counts_spaces { return (@source_characters, @translated_characters) }
+
+  (@source_characters_without_spaces, @translated_characters_without_spaces)
+}
+
+spec fn is_total_of(figures: [(Length?, Length?)], ratio: Ratio) -> Bool {
+  ratio.source == total_source(figures)
+    and ratio.outcome == total_outcome(figures)
+    and ratio.jobs == figures.count(figure => figure is (some(_), some(_)))
+}
+
+// Some job has both figures, and the totals aren't too large to hold.
+spec fn can_pool(figures: [(Length?, Length?)]) -> Bool {
+  figures.any(figure => figure is (some(_), some(_)))
+    and total_source(figures) <= Int.max_value()
+    and total_outcome(figures) <= Int.max_value()
+}
+
+spec fn total_source(figures: [(Length?, Length?)]) -> Int {
+  figures.sum(figure => if figure is (some(source), some(_)) { source } else { 0 })
+}
+
+spec fn total_outcome(figures: [(Length?, Length?)]) -> Int {
+  figures.sum(figure => if figure is (some(_), some(outcome)) { outcome } else { 0 })
 }

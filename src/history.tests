@@ -53,4 +53,6 @@ test "a history that can't give a pace is refused" {
     == "an estimate needs a past job with both source_words and hours"
   expect problem("hours,source_words\n1,9223372036854775807\n1,1")
     == "the totals of source_words and hours are too large"
+  expect problem("hours,source_words\n92233720368547758,1\n1,1")
+    == "the totals of source_words and hours are too large"
 }
