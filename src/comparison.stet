@@ -31,6 +31,28 @@ pub fn compare(text: Document, offered: [Offer], past: History) -> Comparison {
     is_permutation(result.quotes.map(each => each.offer), offered)
   }
 
+  // Each has the quote for its own terms, and for the same text, history and time as the others.
+  claim if succeeds {
+    every each in result.quotes { each == quote(text, each.offer, past, result.work) }
+  }
+
+  // The time is for all of the text's words, at her past jobs' pace.
+  claim if succeeds {
+    result.work.source_words == text.count(counting.plain_words).total()
+      and past.has_pace(result.work.pace)
+  }
+
+  // Nothing about a translation passes for exact, and an exact bill covers every first appearance.
+  claim if succeeds {
+    every each in result.quotes {
+      if not each.is_estimate() {
+        each.offer.side == :source
+          and each.quantity.units * each.offer.unit_size
+            >= text.count(each.offer.measure).first * 100
+      }
+    }
+  }
+
   // No offer is above one that pays more, for the job or by the hour.
   claim if succeeds {
     every below in 0..result.quotes.size {
@@ -70,7 +92,8 @@ fn quote(text: Document, offer: Offer, past: History, work: Work) -> Quote {
   claim if succeeds { result.is_estimate() == (offer.side == :translation) }
   claim if succeeds and not result.is_estimate() { result.count == text.count(offer.measure) }
   claim if succeeds and result.growth is some(ratio) {
-    result.count == estimates.translated_count(text.count(offer.measure), ratio)
+    past.has_growth(offer.measure, ratio)
+      and result.count == estimates.translated_count(text.count(offer.measure), ratio)
   }
 
   source = text.count(offer.measure)
