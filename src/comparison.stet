@@ -110,6 +110,13 @@ pub fn Comparison.place_of(self, ranked: Quote) -> Int {
   1 + @quotes.count(other => other.fee > ranked.fee)
 }
 
+// An offer has a better place just when it pays more.
+pub proof fn places_follow_fees(compared: Comparison, one: Quote, other: Quote) {
+  require compared.quotes.has(one), compared.quotes.has(other)
+
+  claim (compared.place_of(one) < compared.place_of(other)) == (one.fee > other.fee)
+}
+
 // Returns the rate to ask of `other`'s client, in their unit and by their rules, to earn as much as
 // from this quote.
 pub fn Quote.match_in(self, other: Quote) -> Match {
@@ -126,5 +133,15 @@ pub fn Quote.match_in(self, other: Quote) -> Match {
   Match {
     rate: billing.matching_rate(@offer.rate, @quantity, other.quantity),
     is_estimate: @is_estimate() or other.is_estimate(),
+  }
+}
+
+// If the other client agrees to the matching rate, their new quote pays at least as much.
+pub proof fn matching_pays(text: Document, past: History, work: Work, one: Offer, other: Offer) {
+  claim if quote(text, one, past, work) returns wanted
+      and quote(text, other, past, work) returns offered
+      and wanted.match_in(offered) returns asked
+      and quote(text, Offer { ..other, rate: asked.rate }, past, work) returns agreed {
+    agreed.fee >= wanted.fee
   }
 }

@@ -32,6 +32,13 @@ spec fn is_scaled(count: Int, ratio: Ratio, scaled: Int) -> Bool {
 pub data Work { source_words: Size, pace: Ratio } where source_words >= 1
 
 pub fn Work.minutes(self) -> Int {
+  // It's the words at her pace, rounded up to a minute.
+  claim if succeeds {
+    (result - 1) * @pace.source * 100
+      < @source_words * @pace.outcome * 60
+      <= result * @pace.source * 100
+  }
+
   hundredths = i128(@source_words) * @pace.outcome
   fit(hundredths.mul_div(60, i128(@pace.source) * 100, :ceiling))
 }
