@@ -26,4 +26,4 @@
 - The billed quantity is rounded up once, after the discount. Hourly earnings are rounded down to a cent, the time up to a minute, and a matching rate up to four places.
 - A matching rate keeps the other client's rules, discount and rounding, and holds for this text only.
 - Offers with the same fee share a place, in the order of the file.
-- A rule in the offers file that's misspelled, or doesn't apply to its unit, is refused. So are two offers with one name, and a comparison of a text with no words.
+- A rule in the offers file that's misspelled, or doesn't apply to its unit, is refused. So are two offers with one name, and a comparison of a text with no words outside its repeats.

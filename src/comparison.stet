@@ -26,6 +26,9 @@ pub data NoWords {}
 pub fn Quote.is_estimate(self) -> Bool { @growth is not none }
 
 pub fn compare(text: Document, offered: [Offer], past: History) -> Comparison {
+  // Only a text with no word outside its repeats is refused as having none.
+  claim (fails NoWords) == (text.count(counting.plain_words).first == 0)
+
   // Every offer is ranked once.
   claim if succeeds {
     is_permutation(result.quotes.map(each => each.offer), offered)
@@ -63,10 +66,10 @@ pub fn compare(text: Document, offered: [Offer], past: History) -> Comparison {
     }
   }
 
-  source_words = text.count(counting.plain_words).total()
-  if source_words == 0 { fail NoWords {} }
+  words = text.count(counting.plain_words)
+  if words.first == 0 { fail NoWords {} }
 
-  work = Work { source_words, pace: past.pace() }
+  work = Work { source_words: words.total(), pace: past.pace() }
   quotes = offered.map(offer => quote(text, offer, past, work))
 
   // The work is the same whoever pays for it, so the best fee is also the best by the hour.
@@ -76,10 +79,18 @@ pub fn compare(text: Document, offered: [Offer], past: History) -> Comparison {
     }
   }
 
-  Comparison { work, quotes: quotes.sorted_by(each => -each.fee.units) }
+  spec unranked = quotes
+  ranked = quotes.sorted_by(each => -each.fee.units)
+
+  // Without these steps, showing that no offer is lost takes a long search.
+  prove identical(unranked.map(each => each.offer), offered)
+  proof permutation_map(ranked, unranked, each => each.offer)
+  Comparison { work, quotes: ranked }
 }
 
 fn quote(text: Document, offer: Offer, past: History, work: Work) -> Quote {
+  proved require text.has_new_word()
+
   claim if succeeds { result.offer == offer }
 
   claim if succeeds {
@@ -99,8 +110,8 @@ fn quote(text: Document, offer: Offer, past: History, work: Work) -> Quote {
   source = text.count(offer.measure)
   growth: Ratio? = if offer.side == :translation { past.growth(offer.measure) } else { none }
   count = if growth is some(ratio) { estimates.translated_count(source, ratio) } else { source }
-  quantity = PositiveQuantity.of(billing.billed_quantity(count, offer))
-    else panic("a text with a word has something to bill, by any rules")
+  quantity = billing.billed_quantity(count, offer)
+  prove quantity > 0  // A text with a word has something to bill, by any rules.
   fee = billing.fee(offer.rate, quantity)
   Quote { offer, growth, count, quantity, fee, hourly: work.hourly(fee) }
 }
@@ -138,6 +149,8 @@ pub fn Quote.match_in(self, other: Quote) -> Match {
 
 // If the other client agrees to the matching rate, their new quote pays at least as much.
 pub proof fn matching_pays(text: Document, past: History, work: Work, one: Offer, other: Offer) {
+  require text.has_new_word()
+
   claim if quote(text, one, past, work) returns wanted
       and quote(text, other, past, work) returns offered
       and wanted.match_in(offered) returns asked

@@ -48,6 +48,12 @@ test "any text is either quoted for or has no words" (
   }
 }
 
+// This Thai vowel joins a space but not a tab, so only the repeat has a letter of its own.
+test "a text whose only word is in a repeat has no words to translate" {
+  offer = `[{"client": "A", "rate": 1, "per": "word", "of": "source", "repeat_discount": 100}]`
+  expect compared("* \u{e33}\n\n*\t\u{e33}", offer) fails NoWords {}
+}
+
 data Terms {
   rate: u16,
   unit_size: u8,

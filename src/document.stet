@@ -75,13 +75,22 @@ pub fn Document.count(self, measure: Measure) -> Count {
   claim result.repeated
     == @sentences.sum(it => if it.is_repeat { count_by_rules(measure, it.kinds) } else { 0 })
 
+  // One word that isn't in a repeat is enough to have something to bill, by any rules.
+  claim if @has_new_word() { result.first >= 1 }
+  claim if measure is :words(_) and result.first >= 1 { @has_new_word() }
+
   var first: Size = 0, repeated: Size = 0
   for sentence in @sentences {
+    proof counting.letters_always_count(sentence.kinds, measure)
     count = measure.count(sentence.kinds)
     if sentence.is_repeat { repeated += count } else { first += count }
   }
 
   Count { first, repeated }
+}
+
+pub spec fn Document.has_new_word(self) -> Bool {
+  @sentences.any(it => not it.is_repeat and (it.kinds.has(:letter) or it.kinds.has(:ideograph)))
 }
 
 pub fn Document.count_sentences(self) -> Count {
