@@ -56,6 +56,11 @@ Entry is Json
 
 // A rule that's misspelled, or that could have no effect, is refused and not skipped.
 pub fn read(text: Str) -> List<Offer> {
+  // Each entry in the file becomes one offer, on the terms that it gives.
+  claim if succeeds and json.decode_strict<List<Entry>>(text) returns written {
+    result.size == written.size and every at in 0..written.size { written[at].says(result[at]) }
+  }
+
   entries = json.decode_strict<List<Entry>>(text) catch e { fail BadOffers { message: "{e}" } }
   if entries.is_empty() { fail BadOffers { message: "there are no offers" } }
 
@@ -71,7 +76,32 @@ pub fn read(text: Str) -> List<Offer> {
   offers
 }
 
+spec fn Entry.says(self, offer: Offer) -> Bool {
+  (offer.client, offer.rate, offer.unit, offer.side) == (@client, @rate, @per, @of)
+    and (offer.repeat_discount, offer.round_up_to) == (@repeat_discount, @round_up_to)
+    and offer.unit_size == (@characters else @words else if @per == :line { 55 } else { 1 })
+    and @asks_for(offer.measure)
+}
+
+// No rule that she wrote is dropped, and one that she left out is as a word processor has it.
+spec fn Entry.asks_for(self, measure: Measure) -> Bool {
+  match measure {
+    :words(rules) => (@per == :word or @words is not none)
+      and @characters is none
+      and @spaces is none
+      and (@hyphens else :join) == if rules.splits_at_hyphens { HyphenRule.split } else { :join }
+    :characters(rules) => @per != :word
+      and @words is none
+      and (@spaces else :counted)
+        == (if rules.counts_spaces { SpaceRule.counted } else { :ignored })
+      and (@hyphens else :counted)
+        == if rules.counts_hyphens { HyphenRule.counted } else { :ignored }
+  }
+}
+
 fn Entry.to_offer(self) -> Offer {
+  claim if succeeds { @says(result) }
+
   is_in_words = @per == :word or @words is not none
   Offer {
     client: @client,
