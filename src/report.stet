@@ -40,24 +40,37 @@ pub fn comparison_of(compared: Comparison) -> Text {
 }
 
 fn labeled(figure: Str, is_estimate: Bool) -> Text {
+  claim shows(result, figure, is_estimate)
+
   if is_estimate { "est. {figure}" } else { figure }
 }
 
-fn ranking(compared: Comparison) -> Text {
-  var rows: List<List<Text>> = [["#", "Client", "Per hour", "Fee", "Billed", "Unit", "Rate"]]
-  for quote in compared.quotes {
-    rows.push([
-      "{compared.place_of(quote)}",
-      quote.offer.client,
-      labeled(quote.hourly.text().with_commas(), true),
-      labeled(quote.fee.text().with_commas(), quote.is_estimate()),
-      labeled(quote.quantity.text().with_commas(), quote.is_estimate()),
-      unit_name(quote.offer),
-      rate_text(quote.offer.rate),
-    ])
-  }
+spec fn shows(cell: [u8], figure: [u8], is_estimate: Bool) -> Bool {
+  if is_estimate { cell == "est. ".bytes + figure } else { cell == figure }
+}
 
-  unicode.format_table(rows, [:right, :left, :right, :right, :right, :left, :right])
+fn ranking(compared: Comparison) -> Text {
+  header: List<Text> = ["#", "Client", "Per hour", "Fee", "Billed", "Unit", "Rate"]
+  rows = compared.quotes.map(quote => ranking_row(compared.place_of(quote), quote))
+  unicode.format_table([header] + rows, [:right, :left, :right, :right, :right, :left, :right])
+}
+
+fn ranking_row(place: Int, quote: Quote) -> List<Text> {
+  // Hourly earnings are always labeled, and the fee and the quantity if they're estimates.
+  claim result.size == 7
+    and shows(result[2], quote.hourly.text().with_commas(), true)
+    and shows(result[3], quote.fee.text().with_commas(), quote.is_estimate())
+    and shows(result[4], quote.quantity.text().with_commas(), quote.is_estimate())
+
+  [
+    "{place}",
+    quote.offer.client,
+    labeled(quote.hourly.text().with_commas(), true),
+    labeled(quote.fee.text().with_commas(), quote.is_estimate()),
+    labeled(quote.quantity.text().with_commas(), quote.is_estimate()),
+    unit_name(quote.offer),
+    rate_text(quote.offer.rate),
+  ]
 }
 
 fn matching_rates(quotes: [Quote]) -> Text {
@@ -68,10 +81,7 @@ fn matching_rates(quotes: [Quote]) -> Text {
   for row, quote in quotes {
     var cells: List<Text> = [quote.offer.client]
     for column, other in quotes {
-      found = quote.match_in(other)
-      cells.push(
-        if column == row { "-" } else { labeled(rate_text(found.rate), found.is_estimate) }
-      )
+      cells.push(if column == row { "-" } else { matching_cell(quote, other) })
     }
 
     rows.push(cells)
@@ -80,27 +90,39 @@ fn matching_rates(quotes: [Quote]) -> Text {
   unicode.format_table(rows, [:left] + List.filled(quotes.size, unicode.Align.right))
 }
 
+fn matching_cell(quote: Quote, other: Quote) -> Text {
+  claim if succeeds {
+    shows(result, rate_text(quote.match_in(other).rate), quote.is_estimate() or other.is_estimate())
+  }
+
+  found = quote.match_in(other)
+  labeled(rate_text(found.rate), found.is_estimate)
+}
+
 fn unit_name(offer: Offer) -> Text { "{offer.side.adjective} {offer.unit.name}" }
 
 // A rate shows its cents, and its other two places only if it needs them.
 fn rate_text(rate: Rate) -> Text { rate.text().with_commas().trim_suffix("00") }
 
 fn client_counts(quotes: [Quote]) -> Text {
-  var rows: List<List<Text>> = [
-    ["Client", "Counted", "In all", "In repeats", "Discount", "Per unit"],
-  ]
-  for quote in quotes {
-    rows.push([
-      quote.offer.client,
-      rules_text(quote.offer.measure),
-      labeled(quote.count.total().with_commas(), quote.is_estimate()),
-      labeled(quote.count.repeated.with_commas(), quote.is_estimate()),
-      "{quote.offer.repeat_discount.text().without_trailing_zeros()}%",
-      quote.offer.unit_size.with_commas(),
-    ])
-  }
+  header: List<Text> = ["Client", "Counted", "In all", "In repeats", "Discount", "Per unit"]
+  rows = quotes.map(quote => client_count_row(quote))
+  unicode.format_table([header] + rows, [:left, :left, :right, :right, :right, :right])
+}
 
-  unicode.format_table(rows, [:left, :left, :right, :right, :right, :right])
+fn client_count_row(quote: Quote) -> List<Text> {
+  claim result.size == 6
+    and shows(result[2], quote.count.total().with_commas(), quote.is_estimate())
+    and shows(result[3], quote.count.repeated.with_commas(), quote.is_estimate())
+
+  [
+    quote.offer.client,
+    rules_text(quote.offer.measure),
+    labeled(quote.count.total().with_commas(), quote.is_estimate()),
+    labeled(quote.count.repeated.with_commas(), quote.is_estimate()),
+    "{quote.offer.repeat_discount.text().without_trailing_zeros()}%",
+    quote.offer.unit_size.with_commas(),
+  ]
 }
 
 fn rules_text(measure: Measure) -> Text {
