@@ -154,3 +154,201 @@ test "one offer for the source needs only words and hours, and has no rates to m
     expect output.contains("est. 2 h 00 min") and not output.contains("To match")
   })
 }
+
+// The rest of this file checks `compare` against a model that shares no code with it.
+const model_text =
+  "Shut the off-site lid.\n\nNow sign the hand-made day-book.\n\nShut the off-site lid."
+
+// She does 260 words an hour, so the text's 13 take a twentieth of one.
+const model_jobs = "hours,source_words,translated_words,source_characters,translated_characters,"
+  + "source_characters_without_spaces,translated_characters_without_spaces\n"
+  + "5,1300,1170,8000,9600,7000,9100"
+
+// `first` and `again` are the text's counts by hand, and `growth` is the history's, in percent.
+table Rules  | hyphens: Str | spaces: Str | first: Int | again: Int | growth: Int {
+  joined     | "join"       | ""          | 9          | 4          | 90
+  split      | "split"      | ""          | 12         | 5          | 90
+  full       | "counted"    | "counted"   | 54         | 22         | 120
+  no_hyphens | "ignored"    | "counted"   | 51         | 21         | 120
+  no_spaces  | "counted"    | "ignored"   | 47         | 19         | 130
+  bare       | "ignored"    | "ignored"   | 44         | 18         | 130
+}
+
+table rules_name(rules: Rules) -> Str {
+  :joined     => "words"
+  :split      => "words, split at hyphens"
+  :full       => "characters with spaces"
+  :no_hyphens => "characters with spaces, no hyphens"
+  :no_spaces  => "characters without spaces"
+  :bare       => "characters without spaces, no hyphens"
+}
+
+type Percentage = Int where 0 <= it <= 100
+type Positive = Int where 1 <= it <= 100_000
+
+data Terms {
+  rules: Rules,
+  is_translation: Bool,
+  rate: Positive = 1_250,  // in ten-thousandths
+  discount: Percentage = 30,
+  page_size: Positive? = none,
+  step: Positive = 1,  // in hundredths
+}
+
+data Bid { client: Text, terms: Terms }
+
+fn decimal(units: Int, places: Int) -> Text {
+  one = Int(10).pow(places)
+  "{(units / one).with_commas()}.{(units % one).zero_pad(places)}"
+}
+
+fn shown_rate(units: Int) -> Text {
+  if units % 100 == 0 { decimal(units / 100, 2) } else { decimal(units, 4) }
+}
+
+fn est(figure: Str, is_estimate: Bool) -> Text {
+  if is_estimate { "est. {figure}" } else { figure }
+}
+
+fn Terms.counted(self) -> Str {
+  if @rules.spaces == "" { "word" } else { "character" }
+}
+
+fn Terms.per(self) -> Str {
+  if @page_size is none { @counted() } else { "page" }
+}
+
+fn Terms.unit(self) -> Text {
+  "{if @is_translation { "translated" } else { "source" }} {@per()}"
+}
+
+fn Terms.grown(self, length: Int) -> Int {
+  if @is_translation { (length * @rules.growth).ceil_div(100) } else { length }
+}
+
+fn Terms.total(self) -> Int { @grown(@rules.first + @rules.again) }
+fn Terms.repeated(self) -> Int { @total() - @grown(@rules.first) }
+
+fn Terms.billed(self) -> Int {
+  (@total() * 100 - @repeated() * @discount).ceil_div((@page_size else 1) * @step) * @step
+}
+
+fn Terms.fee(self) -> Int { (@rate * @billed() + 5_000) / 10_000 }
+
+fn Bid.entry(self) -> Text {
+  terms = @terms
+  var fields: List<Text> = [
+    "\"client\": \"{@client}\", \"rate\": {terms.rate}e-4, \"per\": \"{terms.per()}\"",
+    "\"of\": \"{if terms.is_translation { "translation" } else { "source" }}\"",
+    "\"hyphens\": \"{terms.rules.hyphens}\"",
+    "\"repeat_discount\": {terms.discount}, \"round_up_to\": {terms.step}e-2",
+  ]
+  if terms.rules.spaces != "" { fields.push("\"spaces\": \"{terms.rules.spaces}\"") }
+  if terms.page_size is some(size) { fields.push("\"{terms.counted()}s\": {size}") }
+
+  "\{{fields.join(", ")}}"
+}
+
+fn ranking_cells(ranked: [Bid]) -> List<Text> {
+  var cells: List<Text> = ["#", "Client", "Per hour", "Fee", "Billed", "Unit", "Rate"]
+  var place = 1
+  for at, bid in ranked {
+    terms = bid.terms
+    if at > 0 and terms.fee() < ranked[at - 1].terms.fee() { place = at + 1 }
+    cells.append([
+      "{place}",
+      bid.client,
+      est(decimal(terms.fee() * 20, 2), true),
+      est(decimal(terms.fee(), 2), terms.is_translation),
+      est(decimal(terms.billed(), 2), terms.is_translation),
+      terms.unit(),
+      shown_rate(terms.rate),
+    ])
+  }
+
+  cells
+}
+
+fn matching_cells(ranked: [Bid]) -> List<Text> {
+  var cells = ranked.map(bid => "{bid.client}, per")
+  cells.push("To match")
+  cells.append(ranked.map(bid => bid.terms.unit()))
+  for bid in ranked {
+    cells.push(bid.client)
+    for other in ranked {
+      rate = (bid.terms.rate * bid.terms.billed()).ceil_div(other.terms.billed())
+      is_estimate = bid.terms.is_translation or other.terms.is_translation
+      cells.push(if other == bid { "-" } else { est(shown_rate(rate), is_estimate) })
+    }
+  }
+
+  cells
+}
+
+fn count_cells(ranked: [Bid]) -> List<Text> {
+  var cells: List<Text> = ["Client", "Counted", "In all", "In repeats", "Discount", "Per unit"]
+  for bid in ranked {
+    terms = bid.terms
+    cells.append([
+      bid.client,
+      rules_name(terms.rules),
+      est("{terms.total()}", terms.is_translation),
+      est("{terms.repeated()}", terms.is_translation),
+      "{terms.discount}%",
+      (terms.page_size else 1).with_commas(),
+    ])
+  }
+
+  cells
+}
+
+fn ground_lines(ranked: [Bid]) -> List<Text> {
+  var lines: List<Text> = [
+    "Time: est. 0 h 03 min for 13 source words, at 260 an hour, as in 1 past job.",
+  ]
+  for bid in ranked.filter(bid => bid.terms.is_translation) {
+    rules = bid.terms.rules
+    (name, _) = rules_name(rules).cut(',')
+    _ = lines.push_unique("Length: {rules.growth}.0% of the source's {name}, as in 1 past job.")
+  }
+
+  lines
+}
+
+fn expect_model(offered: [Terms]) {
+  bids = List.filled_by(offered.size, at => Bid { client: "C{at}", terms: offered[at] })
+  write_file("text", model_text)
+  write_file("jobs", model_jobs)
+  write_file("offers", "[{bids.map(bid => bid.entry()).join(",")}]")
+  result = run_compare()
+  expect result.exit_code == 0 and result.stderr == ""
+
+  ranked = bids.sorted_by(bid => -bid.terms.fee())
+  var cells: List<Text> = ["Offers by estimated earnings per working hour"]
+  cells.append(ranking_cells(ranked))
+  cells.push("Rates that would earn the same")
+  cells.append(matching_cells(ranked))
+  cells.push("Counts by each client's rules")
+  cells.append(count_cells(ranked))
+  expect table_cells(result.stdout) == cells
+  expect result.stdout.ends_with("rest on\n{ground_lines(ranked).join("\n")}\n")
+}
+
+test "every figure and label is the model's, for each pair of rules and sides" with scenarios {
+  one = Terms { rules: each(Rules.all), is_translation: each(false, true) }
+  with_tool(() => {
+    for rules in Rules.all {
+      for is_translation in [false, true] { expect_model([one, Terms { rules, is_translation }]) }
+    }
+  })
+}
+
+type MoreTerms = List<Terms> where it.size <= 4
+
+test "every figure and label is the model's, for any offers" (
+  one: Terms,
+  other: Terms,
+  more: MoreTerms,
+) with scenarios {
+  with_tool(() => expect_model([one, other] + more))
+}
