@@ -33,6 +33,9 @@ pub fn kind_of(c: Char) -> Kind {
   is_number = unicode.category(c) is :decimal_number | :letter_number | :other_number
   if not unicode.is_letter(c) and not is_number { return :symbol }
 
+  // The long vowel mark is in neither of the Japanese scripts, since both use it.
+  if c is 'ー' | 'ｰ' { return :ideograph }
+
   if unicode.script(c) is :han | :hiragana | :katakana { :ideograph } else { :letter }
 }
 

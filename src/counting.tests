@@ -21,6 +21,7 @@ test "punctuation isn't a word, and a dash splits one" {
 
 test "each Chinese or Japanese character is a word" {
   expect count(plain_words, "翻訳はPDFです。") == 6
+  expect count(plain_words, each("ユーザーID", "ﾕｰｻﾞｰID")) == 5
   expect count(plain_words, "한국어 번역") == 2
 }
 

@@ -46,7 +46,11 @@ fn lines_of(text: Str) -> List<Text> {
 fn without_invisibles(line: Str) -> Text {
   var visible = ""
   for grapheme in unicode.graphemes(line) {
-    if not grapheme.chars.all(c => is_invisible(c)) { visible.add(grapheme) }
+    if grapheme.chars.any(c => not c.is_space() and not is_invisible(c)) {
+      visible.add(grapheme)
+    } else if grapheme.chars.first() is some(c) and c.is_space() {
+      visible.push_char(c)
+    }
   }
 
   visible
@@ -58,7 +62,9 @@ fn is_invisible(c: Char) -> Bool {
 
 // A line break stands for a space, except in Chinese and Japanese, which have none between words.
 fn needs_space(paragraph: Str, next_line: Str) -> Bool {
-  before = paragraph.last_bytes(4).chars.last() else return false
+  // A variation selector may follow the last character.
+  (visible, _) = unicode.split_suffix_where(paragraph, c => is_invisible(c))
+  before = visible.last_bytes(4).chars.last() else return false
   after = next_line.chars.first() else return false
   not (is_unspaced(before) and is_unspaced(after))
 }

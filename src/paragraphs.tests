@@ -16,6 +16,7 @@ test "a word that's broken across lines stays whole" {
 
 test "a line break adds no space to Chinese or Japanese" {
   expect wrapped("これは、\nコピー\nです。") == ["これは、コピーです。"]
+  expect wrapped("葛\u{e0100}\n城") == ["葛\u{e0100}城"]
   expect wrapped("한국어\n번역") == ["한국어 번역"]
 }
 
@@ -23,6 +24,12 @@ test "what can't be seen is dropped" {
   expect wrapped("\u{feff}trans\u{ad}la\u{200b}tion\u{200e}\u{1a}") == ["translation"]
   expect wrapped("👩‍👩‍👧\tok") == ["👩‍👩‍👧\tok"]
   expect wrapped(each("", "\n\n", " \u{a0}\u{feff}")).is_empty()
+}
+
+test "a joiner on a space is dropped, so the space is trimmed like any other" {
+  joiner = each("\u{200c}", "\u{200d}", "\u{fe0f}")
+  expect wrapped(" {joiner}one {joiner}two {joiner}") == ["one two"]
+  expect wrapped("one\n {joiner}\ntwo") == ["one", "two"]
 }
 
 table Word | text: Str {
