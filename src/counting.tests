@@ -8,6 +8,14 @@ test "a hyphen joins or splits words, as the client says" {
   expect count(split_words, text) == 4
 }
 
+test "a dash splits words and is a character, whatever the client says of hyphens" {
+  text = "a{each("\u{2012}", "\u{2013}", "\u{2014}", "\u{2015}")}b"
+  expect count(each(plain_words, split_words), text) == 2
+  expect count(:characters(CharacterRules { counts_hyphens: false }), text) == 3
+}
+
+test "a number of any kind is a word" { expect count(plain_words, "7 ٣ Ⅳ ½") == 4 }
+
 test "a hyphen at the edge of a word adds no word" {
   expect count(each(plain_words, split_words), "Ein- und Ausgang - bei -5 Grad") == 6
 }

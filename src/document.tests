@@ -55,6 +55,12 @@ test "a repeat is counted as it was written, and not as its first appearance was
     == Count { first: 6, repeated: 8 }
 }
 
+test "the list of repeats leaves out each first appearance" {
+  text = Document.read("Go on. Now wait. Go on. Stop here. Now wait. Go on.", :wrapped)
+  expect text.repeats() == Map.of_pairs([("Go on.", 2), ("Now wait.", 1)])
+  expect text.count_sentences() == Count { first: 3, repeated: 3 }
+}
+
 table Sample | text: Str          | words: Int | characters: Int {
   lid        | "Close the lid."   | 3          | 12
   lid_again  | "Close the lid!"   | 3          | 12

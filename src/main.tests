@@ -30,6 +30,7 @@ test "--paragraph-per-line counts no space for a line break" with scenarios {
     write_file("text", "one\ntwo\n")
     expect run_command("count text").stdout.contains("with spaces          7")
     expect run_command("count text --paragraph-per-line").stdout.contains("with spaces          6")
+    expect run_command("count text --repeats").stdout.ends_with("\n\nNo sentence is repeated.\n")
   })
 }
 
@@ -115,6 +116,15 @@ test "a figure is labeled as an estimate just when another history would change 
 
     expect before.size == after.size
     for at, cell in before { expect cell.starts_with("est. ") == (cell != after[at]) }
+  })
+}
+
+test "compare takes --paragraph-per-line too" with scenarios {
+  with_example(() => {
+    write_file("text", "one\ntwo\n")
+    write_file("offers", `[{"client": "A", "rate": 1, "per": "character", "of": "source"}]`)
+    expect run_compare().stdout.contains("7.00  source character")
+    expect run_compare("--paragraph-per-line").stdout.contains("6.00  source character")
   })
 }
 

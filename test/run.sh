@@ -11,6 +11,11 @@ code=0
 [ "$code" = 1 ]
 grep -q 'no such file or folder' err
 
+code=0
+"$PROGRAM" count text > /dev/full 2> err || code=$?
+[ "$code" = 3 ]
+grep -q 'the output is incomplete' err
+
 cat > offers <<'END'
 [{"client": "A", "rate": 0.1, "per": "word", "of": "source", "repeat_discount": 50},
  {"client": "B", "rate": 1, "per": "line", "of": "translation", "characters": 50}]
