@@ -79,13 +79,10 @@ pub fn compare(text: Document, offered: [Offer], past: History) -> Comparison {
     }
   }
 
-  spec unranked = quotes
-  ranked = quotes.sorted_by(each => -each.fee.units)
+  // Without this step, showing that no offer is lost takes a long search.
+  prove identical(quotes.map(each => each.offer), offered)
 
-  // Without these steps, showing that no offer is lost takes a long search.
-  prove identical(unranked.map(each => each.offer), offered)
-  proof permutation_map(ranked, unranked, each => each.offer)
-  Comparison { work, quotes: ranked }
+  Comparison { work, quotes: quotes.sorted_by(each => -each.fee.units) }
 }
 
 fn quote(text: Document, offer: Offer, past: History, work: Work) -> Quote {

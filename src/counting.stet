@@ -109,7 +109,6 @@ fn count_words(kinds: [Kind], rules: WordRules) -> Size {
     invariant is_in_word == ends_in_word(kinds[..at], rules)
 
     proof one_more_character(kinds[..at], kind, rules)
-    prove kinds[..at + 1] == kinds[..at] + [kind]
     if kind == :ideograph or (kind == :letter and not is_in_word) { count += 1 }
     is_in_word = match kind {
       :letter => true

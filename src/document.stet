@@ -4,6 +4,8 @@ import ./counting { Kind, Measure, count_by_rules }
 import ./paragraphs { Layout }
 import ./sentences
 
+part proofs/document
+
 // Two sentences are the same if they have the same `wording`.
 pub data Sentence { wording: Text, kinds: List<Kind>, is_repeat: Bool }
 
@@ -36,11 +38,14 @@ pub fn Document.read(text: Str, layout: Layout) -> Document {
 
 fn sentences_in(text: Str, layout: Layout) -> List<Text> {
   // Nothing in a paragraph is lost, doubled or moved.
-  claim if paragraphs.paragraphs_of(text, layout) returns whole {
-    result.join("") == whole.join("")
+  claim if paragraphs.paragraphs_of(text, layout) returns found {
+    result.join("") == found.join("")
   }
 
-  paragraphs.paragraphs_of(text, layout).flat_map(each => sentences.sentences_of(each))
+  whole = paragraphs.paragraphs_of(text, layout)
+  written = whole.flat_map(each => sentences.sentences_of(each))
+  proof sentences_rejoin(whole)  // Without this, the proof takes a long search.
+  written
 }
 
 fn Document.of_sentences(written: [Text]) -> Document {

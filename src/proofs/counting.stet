@@ -29,7 +29,6 @@ proof fn splitting_so_far(kinds: [Kind], joins: WordRules, splits: WordRules) {
     splitting_so_far(before, joins, splits)
     one_more_character(before, last, joins)
     one_more_character(before, last, splits)
-    prove kinds == before + [last]
   }
 }
 
@@ -46,7 +45,6 @@ pub proof fn letters_always_count(kinds: [Kind], measure: Measure) {
     before = kinds[..kinds.size - 1]
     letters_always_count(before, measure)
     if measure is :words(rules) { one_more_character(before, last, rules) }
-    prove kinds == before + [last]
   }
 }
 
@@ -62,7 +60,6 @@ pub proof fn sentences_add_up(sentences: [List<Kind>], measure: Measure) {
     before = sentences[..sentences.size - 1]
     sentences_add_up(before, measure)
     joined = before.flat_map(kinds => kinds)
-    prove joined.is_empty() or ends_between_words(joined)
     if measure is :words(rules) { words_add_up(joined, last, rules) }
   }
 }
@@ -81,11 +78,8 @@ proof fn words_add_up(start: [Kind], rest: [Kind], rules: WordRules) {
     words_add_up(start, before, rules)
     one_more_character(before, last, rules)
     one_more_character(start + before, last, rules)
-    prove rest == before + [last]
-    prove start + rest == (start + before) + [last]
   } else if start.last() is some(last) {
     one_more_character(start[..start.size - 1], last, rules)
-    prove start == start[..start.size - 1] + [last]
   }
 }
 
