@@ -3,6 +3,7 @@
 ## Open questions about the spec
 - **Does a repeated sentence take less time to translate?** The spec doesn't say. Here it takes as long as any other, since her past jobs' hours already cover whatever repeats they had. So the job takes the same time for every client, and an unusually repetitive text will pay more per hour than is shown. The ranking is the same either way.
 - **What is the same sentence?** Here, one with the same letters, case and punctuation. Where it's doubtful whether a sentence has ended, it goes on, so a doubt can miss a repeat but doesn't discount new text. A client's own software may find more.
+- **Does Chinese or Japanese punctuation separate Latin words?** Here a stop (。！？) does, since a sentence can end there, so PDF。Word is two words. A comma (、) doesn't, like any other punctuation, so PDF、Word is one. A client's software may count two.
 - **Can offers be in different currencies?** The spec gives no exchange rates, so all are taken to be in one currency, with cents.
 
 ## Rules that must always hold

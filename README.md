@@ -78,13 +78,27 @@ It's a CSV file with a row for each past job, as in [example/jobs.csv](example/j
 [NOTES.md](NOTES.md) has the finer rules of counting and rounding.
 
 ## What's proved, and what's tested
-These are proved of the figures that are worked out, before they're printed:
-- A character count leaves out just the spaces and hyphens that the client's rules do. Telling what is one character, and which are spaces and hyphens, is only tested.
-- A sentence is a repeat only if one with the same wording came before it, and then it always is. Finding where sentences end, and their wording, is only tested. It's a heuristic, which an unusual abbreviation can fool, so look at `--repeats` if it matters.
-- Every first appearance is billed in full, and repeats at the client's discount, rounded up to the client's step. The fee is that times the rate, to the nearest cent.
-- A count is flagged as an estimate just when the client pays for the translation, and a matching rate just when either of its counts is. An estimated count is the source's, scaled by a ratio and rounded up. Printing `est.` beside the figures is only tested.
-- A ranking has every offer once, and none is above one that pays more per hour.
-- A matching rate gives at least the fee that it matches, and is the lowest rate that comes to as much before fees are rounded.
-- Billing refuses only a figure that's too large to hold. That a comparison isn't refused for some other reason is only tested.
+These are proved for every input. Each says where its proof stops.
 
-Word counts, paragraphs, reading the offers and the history, the history's ratios, and the printed tables are only tested. That a text with a word has something to bill is checked on every run.
+**Counting**
+- An offer has the rate and the rules that its entry in the offers file gives. Decoding the JSON, and that a good file is accepted, are only tested.
+- A word count follows the client's rule for hyphens. Splitting at hyphens never gives fewer words than joining, and adds at most one for each hyphen. A character count leaves out just the spaces and hyphens that the client's rules do. Telling what is one character, and which are letters, spaces and hyphens, is only tested.
+- The sentences are exactly the text's paragraphs, with nothing lost or doubled, and each is counted once, as it was written. Finding the paragraphs is only tested.
+- If a paragraph is cut only between characters and between words, its sentences' counts add up to its own. That it's always cut there is only tested, on generated texts.
+
+**Repeats**
+- A sentence is a repeat only if one with the same wording came before it, and then it always is. Its wording comes from that sentence alone. That a wording ignores just spacing and the encoding of accents is only tested.
+- Every first appearance is billed in full, and repeats at the client's discount, rounded up to the client's step. The fee is that times the rate, to the nearest cent.
+- Finding where sentences end is only tested. It's a heuristic, which an unusual abbreviation can fool, so look at `--repeats` if it matters.
+
+**Estimates**
+- A count is an estimate just when the client pays for the translation. It's then the source's count, scaled by the history's ratio for what that client counts, and rounded up.
+- A ratio comes from the totals of the past jobs that have both figures, in one language pair. The time is for all of the text's words, at that history's pace. Reading the CSV is only tested.
+- The cell for hourly earnings always has `est.`. A fee, a billed quantity or a count has it just when it's an estimate, and a matching rate just when either of its counts is. Putting the cells under their headings, writing the numbers, and the lines below the tables are only tested, against a model, on every pair of counting rules and on generated offers.
+
+**Ranking**
+- A ranking has every offer once, with the count, fee and hourly earnings for its own terms. None is above one that pays more per hour, and an offer has a better place just when its fee is higher. That ties keep the file's order is only tested.
+- A client who agrees to a matching rate pays at least the fee that it matches. It's the lowest rate that comes to as much before fees are rounded.
+- A text with a word outside its repeats has something to bill by any rules, and isn't refused as having no words. Billing refuses only a figure that's too large to hold, and a ratio is refused only if it's too large or no job has its figures. That a comparison isn't refused for some other reason is only tested.
+
+The command line, reading the files, the exit codes and what `count` prints are only tested.
