@@ -22,6 +22,20 @@ test "no part of a new sentence is a repeat" {
   expect words("Clean the\nMachine.\n\nUnplug the\nMachine.").repeated == 0
 }
 
+test "a title or an ordinal doesn't make the start of a new sentence a repeat" {
+  start = each(
+    "ASK DR.",
+    "Ask the expert—Dr.",
+    "Ask ex-Gov.",
+    "Ask Hans-J.",
+    "Chiedi all'avv.",
+    "请联系Dr.",
+    "Ask prof.",
+    "Wir lesen zum 100.",
+  )
+  expect words("{start} Smith. {start} Jones.").repeated == 0
+}
+
 // Spellings with the same number are the same to a reader, and the others only look alike.
 table Spelling | text: Str     | number: Int {
   composed     | "café"        | 0
