@@ -36,6 +36,34 @@ test "a title or an ordinal doesn't make the start of a new sentence a repeat" {
   expect words("{start} Smith. {start} Jones.").repeated == 0
 }
 
+// Two sentences that begin alike are both new, and are both repeats when they come again.
+fn expect_new_then_repeated(start: Str) {
+  both = "{start} Smith came today. {start} Jones left today."
+  once = words(both)
+  expect once.repeated == 0
+  expect words("{both} {both}") == Count { first: once.first, repeated: once.first }
+}
+
+// Initials, titles and other abbreviations, and ordinals.
+const short_forms: List<Text> = [
+  "J", "É", "Ж", "Dr", "Mrs", "Capt", "Тов", "vs", "approx", "prof", "avv", "ul", "Assoc", "проф",
+  "пр", "e.g", "3", "13", "100", "XIV", "XLVIII",
+]
+
+test "a short form never gets new text discounted, whatever its case or what's joined to it" {
+  before = each(" ", " (", " «", "(", "—", "–", "-", "\u{2011}", "/", "'", "’", "…", "：", "雨")
+  for form in short_forms {
+    for written in [form, unicode.upper(form), unicode.nfd(form)] {
+      expect_new_then_repeated("Then{before}{written}.")
+    }
+  }
+}
+
+test "an ordinary word ends a sentence, whatever is joined to it" {
+  last = each("and/or", "well-known", "it—gently", "l'eau", "isn't", "Ann’s", "10:30", "1,000")
+  expect words("Go on.\n\nNow {last}. Go on.").repeated == 2
+}
+
 // Spellings with the same number are the same to a reader, and the others only look alike.
 table Spelling | text: Str     | number: Int {
   composed     | "café"        | 0
