@@ -60,7 +60,8 @@ test "a short form never gets new text discounted, whatever its case or what's j
 }
 
 test "an ordinary word ends a sentence, whatever is joined to it" {
-  last = each("and/or", "well-known", "it—gently", "l'eau", "isn't", "Ann’s", "10:30", "1,000")
+  last =
+    each("and/or", "well-known", "U-Bahn", "it—gently", "l'eau", "isn't", "Ann’s", "10:30", "1,000")
   expect words("Go on.\n\nNow {last}. Go on.").repeated == 2
 }
 

@@ -3,13 +3,16 @@
 import unicode
 import ./counting { is_wide_stop, kind_of }
 
-// Those that `may_be_abbreviation` wouldn't know by their shape.
+// Those that `is_short_form` wouldn't know by their shape.
 const abbreviations: List<Text> = [
-  "al", "anm", "approx", "av", "avda", "ca", "cit", "co", "corp", "dept", "dipl", "dott", "ecc",
-  "ed", "eg", "ehem", "env", "esp", "etc", "evtl", "ex", "excl", "exkl", "fig", "geb", "gem", "ie",
-  "inc", "incl", "inkl", "insb", "lieut", "messrs", "mlles", "resp", "sig", "sog", "sra", "univ",
-  "usw", "viz", "vol", "им", "проф", "см", "ул",
+  "al", "anm", "approx", "assoc", "av", "avda", "avv", "ca", "cit", "co", "corp", "dept", "dipl",
+  "dott", "ecc", "ed", "eg", "ehem", "env", "esp", "etc", "evtl", "ex", "excl", "exkl", "fig",
+  "geb", "gem", "ie", "inc", "incl", "ing", "inkl", "insb", "lieut", "messrs", "mlles", "prof",
+  "resp", "sig", "sog", "sra", "ul", "univ", "usw", "viz", "vol", "им", "пр", "проф", "см", "ул",
 ]
+
+// What follows the apostrophe in isn't or Ann's, which would otherwise pass for a short form.
+const contractions: List<Text> = ["d", "ll", "m", "s", "t"]
 
 // Each sentence keeps the spaces that follow it, so together they are the whole paragraph.
 pub fn sentences_of(paragraph: Str) -> List<Text> {
@@ -101,12 +104,30 @@ fn may_be_abbreviation(written: Str) -> Bool {
   if written.has('.') { return true }  // e.g., U.S. and an ellipsis
 
   word = unicode.nfc(unicode.trim_where(written, c => not is_letter_or_digit(c)))
+  is_short_form(word) or (joined_ending(word) is some(ending) and is_short_form(ending))
+}
+
+// Returns the letters or digits that something else is joined to, as in ex-Gov or 3–14.
+fn joined_ending(word: Str) -> Text? {
+  if word.chars.all(c => c.is_digit() or c is ',' | ':') { return none }  // 1,000 and 10:30
+
+  kinds = counting.kinds_of(word)
+  if kinds is [:letter, :hyphen, :letter, :letter, :letter, :letter] { return none }  // E-Mail
+
+  characters = unicode.graphemes(word).list()
+  joint = try kinds.find_last_where(kind => kind != :letter)
+  ending = characters[joint + 1..].join("")
+  is_contraction = characters[joint] is "'" | "’" and contractions.has(ending)
+  if ending.is_empty() or is_contraction { none } else { ending }
+}
+
+fn is_short_form(word: Str) -> Bool {
   chars = word.char_list()
   is_initial = chars.size == 1
-  is_ordinal =
-    (chars.size == 2 and chars.all(c => c.is_digit())) or chars.all(c => c is 'I' | 'V' | 'X')
+  is_ordinal = (chars.size <= 3 and chars.all(c => c.is_digit()))
+    or chars.all(c => c is 'I' | 'V' | 'X' | 'L' | 'C')
   is_short_title =
-    2 <= chars.size <= 4 and unicode.is_upper(chars[0]) and unicode.is_lower(chars[1])
+    2 <= chars.size <= 4 and unicode.is_upper(chars[0]) and unicode.is_letter(chars[1])
   has_no_vowel = chars.all(c => c is 'a'..='z' and c is not 'a' | 'e' | 'i' | 'o' | 'u' | 'y')
 
   is_initial
