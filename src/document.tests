@@ -36,6 +36,10 @@ test "a title or an ordinal doesn't make the start of a new sentence a repeat" {
   expect words("{start} Smith. {start} Jones.").repeated == 0
 }
 
+test "a quoted question doesn't make the start of a new sentence a repeat" {
+  expect words("« Pourquoi ? », Marie demanda. « Pourquoi ? », Paul répéta.").repeated == 0
+}
+
 // Two sentences that begin alike are both new, and are both repeats when they come again.
 fn expect_new_then_repeated(start: Str) {
   both = "{start} Smith came today. {start} Jones left today."
