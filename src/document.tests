@@ -63,6 +63,32 @@ test "a short form never gets new text discounted, whatever its case or what's j
   }
 }
 
+test "a quoted question never gets new text discounted, however the quote is closed" {
+  (open, close) = each(
+    ("«", "»"),
+    ("‹", "›"),
+    ("“", "”"),
+    ("‘", "’"),
+    (`"`, `"`),
+    ("(", ")"),
+    ("[", "]"),
+    ("「", "」"),
+  )
+  for stop in ["?", "!", "?!", "？"] {
+    for gap in ["", " ", "\u{a0}", "\u{202f}"] {
+      for after in ["", ",", ";", " :", ")", "…", "、"] {
+        expect_new_then_repeated("Then {open}{gap}why{gap}{stop}{gap}{close}{after}")
+      }
+    }
+  }
+}
+
+test "a sentence can begin with an opening quote or bracket" {
+  quoted =
+    each(`"Go on."`, "'Go on.'", "« Go on. »", "»Go on.«", "”Go on.”", "(Go on.)", `"(Go on.)"`)
+  expect words("{quoted}\n\nNow wait. {quoted}").repeated == 2
+}
+
 test "an ordinary word ends a sentence, whatever is joined to it" {
   last =
     each("and/or", "well-known", "U-Bahn", "it—gently", "l'eau", "isn't", "Ann’s", "10:30", "1,000")
