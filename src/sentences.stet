@@ -70,13 +70,16 @@ fn Position.after(self, c: Char) -> Position {
   if is_stop(c) { return :after_stop }
   if c.is_space() and self != :in_text { return :after_stop_and_space }
 
-  closes = unicode.category(c) is :close_punctuation | :final_punctuation or c is '"' | '\''
   match self {
     // German closes a quote with the marks that open one in English and French.
-    :after_stop if closes or unicode.category(c) == :initial_punctuation => :after_stop
-    :after_wide_stop if closes => :after_wide_stop
+    :after_stop if may_close(c) or unicode.category(c) == :initial_punctuation => :after_stop
+    :after_wide_stop if may_close(c) => :after_wide_stop
     else => :in_text
   }
+}
+
+fn may_close(c: Char) -> Bool {
+  unicode.category(c) is :close_punctuation | :final_punctuation or c is '"' | '\''
 }
 
 // The escapes are Arabic's question mark, and the full stops of Urdu and Hindi.
@@ -137,12 +140,20 @@ fn is_short_form(word: Str) -> Bool {
     or abbreviations.has(unicode.lower(word))
 }
 
-// A digit is doubtful, as in "art. 5", and so is a closing quote after a space, as French has.
+// A digit is doubtful, as in "art. 5".
 fn surely_begins(piece: Str) -> Bool {
-  if unicode.words(piece).first() is some("»" | "›" | "”" | ")") { return false }
+  if begins_by_closing(piece) { return false }
 
   first = piece.chars.first_where(c => is_letter_or_digit(c)) else return false
   unicode.is_letter(first) and not unicode.is_lower(first)
+}
+
+// French has a space before a closing quote. A mark that opens one is joined to a word.
+fn begins_by_closing(piece: Str) -> Bool {
+  word = unicode.words(piece).first() else return false
+  mark = word.chars.first() else panic("a word isn't empty")
+  unicode.category(mark) == :close_punctuation
+    or (may_close(mark) and not word.chars.any(c => is_letter_or_digit(c)))
 }
 
 fn is_letter_or_digit(c: Char) -> Bool { kind_of(c) is :letter | :ideograph }
