@@ -11,6 +11,11 @@ test "spacing, wrapping and encoding don't hide a repeat" {
   expect words("Un café noir. {again}") == Count { first: 3, repeated: 3 }
 }
 
+test "the encoding of an accent before a stop doesn't hide a repeat" {
+  expect words("Vem cá. Fecha a tampa.\n\nVem ca\u{301}. Fecha a tampa.")
+    == Count { first: 5, repeated: 5 }
+}
+
 test "a sentence that differs at all is new" {
   other = each("Add 2 eggs.", "Add 3 eggs!", "ADD 3 eggs.", "Add 3 eggs, please.")
   expect words("Add 3 eggs. {other}").repeated == 0
