@@ -42,6 +42,32 @@ test "a sentence doesn't end inside a character" {
   expect sentences_of(sentence) == [sentence]
 }
 
+// With or without their accents, these make abbreviations, initials and ordinary words.
+table Letter | text: Str {
+  c          | "c"
+  a          | "a"
+  acute      | "á"
+  caron      | "č"
+  capital    | "É"
+  numeral    | "Í"
+  two_marks  | "ệ"
+  hangul     | "한"
+  hyphen     | "-"
+}
+
+test "the encoding of accents never changes where a sentence ends" {
+  start = each(Letter.all).text
+  for middle in Letter.all {
+    for last in Letter.all {
+      for word in ["{start}{last.text}", "{start}{middle.text}{last.text}"] {
+        paragraph = "Now {word}. {unicode.upper(word)} goes on."
+        expect sentences_of(unicode.nfd(paragraph))
+          == sentences_of(paragraph).map(sentence => unicode.nfd(sentence))
+      }
+    }
+  }
+}
+
 table Piece | text: Str {
   word      | "water"
   name      | "Smith"
