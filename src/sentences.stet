@@ -106,7 +106,8 @@ fn surely_ends(piece: Str) -> Bool {
 fn may_be_abbreviation(written: Str) -> Bool {
   if written.has('.') { return true }  // e.g., U.S. and an ellipsis
 
-  word = unicode.nfc(unicode.trim_where(written, c => not is_letter_or_digit(c)))
+  composed = unicode.nfc(written)  // A separate accent would be trimmed.
+  word = unicode.trim_where(composed, c => not is_letter_or_digit(c))
   is_short_form(word) or (joined_ending(word) is some(ending) and is_short_form(ending))
 }
 
