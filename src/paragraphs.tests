@@ -20,6 +20,12 @@ test "a line break adds no space to Chinese or Japanese" {
   expect wrapped("한국어\n번역") == ["한국어 번역"]
 }
 
+test "a line break adds no space beside a Chinese quote, dash or ellipsis, or after a wide stop" {
+  expect wrapped("他说：\n“好。”\n然后走了。") == ["他说：“好。”然后走了。"]
+  expect wrapped("他说——\n好……\n走") == ["他说——好……走"]
+  expect wrapped("雨です。\nPDFです。") == ["雨です。PDFです。"]
+}
+
 test "what can't be seen is dropped" {
   expect wrapped("\u{feff}trans\u{ad}la\u{200b}tion\u{200e}\u{1a}") == ["translation"]
   expect wrapped("👩‍👩‍👧\tok") == ["👩‍👩‍👧\tok"]
