@@ -54,3 +54,41 @@ test "wrapping a paragraph doesn't change it" (words: List<(Word, Bool)>) {
 
   expect wrapped(several_lines) == [one_line]
 }
+
+// Chinese and Japanese share some of their punctuation with scripts that have spaces.
+table Unspaced | text: Str {
+  han          | "雨"
+  kana         | "で"
+  variant      | "葛\u{e0100}"
+  stop         | "。"
+  comma        | "，"
+  bracket      | "「"
+  open_quote   | "“"
+  close_quote  | "”"
+  inner_quote  | "’"
+  dash         | "—"
+  bar          | "―"
+  ellipsis     | "…"
+  name_dot     | "·"
+  latin        | "、PDF。"
+}
+
+test "wrapping Chinese or Japanese anywhere doesn't change it" (pieces: List<(Unspaced, Bool)>) {
+  var one_line = "他", several_lines = "他"
+  for (piece, starts_line) in pieces {
+    one_line.add(piece.text)
+    several_lines.add(if starts_line { "\n{piece.text}" } else { piece.text })
+  }
+
+  expect wrapped(several_lines) == [one_line]
+}
+
+test "a line break is still a space beside that punctuation in other scripts" {
+  word = each("word", "слово", "번역")
+  for closing in ["", "”", "’", "—", "…", "·"] {
+    for opening in ["", "“", "‘", "—", "…", "「"] {
+      lines = "{word}{closing}\n{opening}{word}"
+      expect wrapped("雨\n\n{lines}") == ["雨", lines.replace("\n", " ")]
+    }
+  }
+}
