@@ -19,7 +19,7 @@
 - A letter with its accents is one character, and so is an emoji. Invisible characters, such as a soft hyphen, aren't counted.
 - A tab or a no-break space is a space. Spaces at the ends of a line, and the breaks between paragraphs, aren't counted. Those after a sentence belong to it.
 - Hyphens are -, U+2010 and the non-breaking U+2011. An en or em dash isn't one: it always splits words, and is always a character.
-- A line break isn't a space after a word's hyphen, or inside Chinese or Japanese text. A page break ends a paragraph.
+- A line break isn't a space after a word's hyphen, or inside Chinese or Japanese text, with its quotes and dashes. Between that and a Latin word or a digit it is one, except beside 。！？、，；or ：. A page break ends a paragraph.
 - A sentence ends with its paragraph, or at a stop, question mark or exclamation mark before a letter that isn't lower case. It doesn't end after what may be an abbreviation (which includes any word of up to four letters that begins with a capital, such as Ann or PDF), an initial, an ordinal (up to three digits, or Roman), an ellipsis, or a quoted question or exclamation. Those count even at the end of a longer word, as in ex-Gov., though not in E-Mail or isn't. A no-break space after a stop also keeps it going, and so does an accent on the stop or on its space.
 - Spacing and the encoding of accents don't make two sentences different.
 - Pace and growth come from the totals of the past jobs that record both figures, so a long job weighs more. If no job has the figures that an offer needs, the comparison is refused.

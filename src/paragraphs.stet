@@ -1,6 +1,6 @@
 // Recovers a file's paragraphs, so that the way it was saved or wrapped doesn't change a count.
 import unicode
-import ./counting { kind_of }
+import ./counting { is_wide_stop, kind_of }
 
 pub type Layout =
   | wrapped  // only a blank line ends a paragraph
@@ -11,15 +11,23 @@ const soft_hyphen = "\u{ad}"
 // Returns each paragraph on one line, with no invisible characters and no spaces at its ends.
 pub fn paragraphs_of(text: Str, layout: Layout) -> List<Text> {
   var paragraphs = List<Text>(), paragraph = "", is_mid_word = false
+  var before: Char? = none  // the paragraph's last character that isn't neutral
   for written in lines_of(text) {
     visible = without_invisibles(written)
     line = unicode.trim(visible)
     if line.is_empty() or layout == :paragraph_per_line {
       if not paragraph.is_empty() { paragraphs.push(replace(edit paragraph, "")) }
+      before = none
     }
 
-    if not is_mid_word and needs_space(paragraph, line) { paragraph.push(' ') }
+    after = line.chars.first_where(c => not is_neutral(c))
+    if not paragraph.is_empty() and not is_mid_word and needs_space(before, after) {
+      paragraph.push(' ')
+    }
+
     paragraph.add(line)
+    (telling, _) = unicode.split_suffix_where(line, c => is_neutral(c))
+    before = telling.last_bytes(4).chars.last() else before
     is_mid_word = unicode.trim(written).ends_with(soft_hyphen) or ends_in_hyphenated_word(line)
   }
 
@@ -60,14 +68,24 @@ fn is_invisible(c: Char) -> Bool {
   not c.is_space() and (unicode.is_default_ignorable(c) or unicode.category(c) == :control)
 }
 
-// A line break stands for a space, except in Chinese and Japanese, which have none between words.
-fn needs_space(paragraph: Str, next_line: Str) -> Bool {
-  // A variation selector may follow the last character.
-  (visible, _) = unicode.split_suffix_where(paragraph, c => is_invisible(c))
-  before = visible.last_bytes(4).chars.last() else return false
-  after = next_line.chars.first() else return false
-  not (is_unspaced(before) and is_unspaced(after))
+// These don't tell which script a text is in, as Chinese and Japanese share them with the others.
+fn is_neutral(c: Char) -> Bool {
+  c is '“' | '”' | '‘' | '’' | '—' | '―' | '…' | '‥' | '·' or is_invisible(c)
 }
+
+// A line break stands for a space, except in Chinese and Japanese, which have none between words.
+fn needs_space(before: Char?, after: Char?) -> Bool {
+  match (before, after) {
+    (some(last), some(first)) => not (is_wide_pause(last)
+      or is_wide_pause(first)
+      or (is_unspaced(last) and is_unspaced(first)))
+    (some(only), none) | (none, some(only)) => not is_unspaced(only)
+    (none, none) => true
+  }
+}
+
+// These have no space beside them, even next to a Latin word.
+fn is_wide_pause(c: Char) -> Bool { is_wide_stop(c) or c is '、' | '，' | '；' | '：' }
 
 fn is_unspaced(c: Char) -> Bool {
   kind_of(c) == :ideograph or c is '\u{3001}'..='\u{30ff}' | '\u{ff01}'..='\u{ff65}'
