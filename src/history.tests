@@ -36,6 +36,16 @@ test "language pairs are never mixed" {
   expect problem(text, "fr-de") == "no job's pair is fr-de, only en-de, de-en, (blank)"
 }
 
+test "a heading is found with a no-break space beside it, so its pairs aren't mixed" {
+  expect problem("Pair\u{a0},hours,source_words\nen-de,2,600\nde-en,1,900")
+    == "choose one of these with --pair: en-de, de-en"
+}
+
+test "other columns are ignored, even if two have one heading" {
+  history = History.read("note,hours,{each("note", "Note")},source_words\na,2,b,600", none)
+  expect history.pace() == Ratio { source: 600, outcome: 200, jobs: 1 }
+}
+
 test "a spreadsheet's semicolons and decimal commas are read" {
   history = History.read("\u{feff}hours;source_words\r\n2,5;1000\r\n", none)
   expect history.pace() == Ratio { source: 1000, outcome: 250, jobs: 1 }
