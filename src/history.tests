@@ -46,6 +46,37 @@ test "other columns are ignored, even if two have one heading" {
   expect history.pace() == Ratio { source: 600, outcome: 200, jobs: 1 }
 }
 
+table Heading | text: Str {
+  note        | "note"
+  capital     | "Note"
+  blank       | ""
+  numbered    | "1 note"
+  near_miss   | "hours billed"
+  quoted      | "\"client, \"\"name\"\"\""
+  two_lines   | "\"due\ndate\""
+}
+
+test "other columns, and a heading's case and spaces, never change the jobs" (
+  before: List<Heading>,
+  after: List<Heading>,
+) {
+  space = each("", " ", "\u{a0}", "\u{3000}")
+  separator = each(",", ";")
+  known = ["PAIR", "Hours", "source_words"].map(name => "{space}{name}{space}")
+  header = before.map(it => Text(it.text)) + known + after.map(it => Text(it.text))
+  row = before.map(_ => "7") + ["en-de", "2", "600"] + after.map(_ => "7")
+  text = "\u{feff}{header.join(separator)}\n{row.join(separator)}\n"
+  expect read_jobs(text) == read_jobs("pair,hours,source_words\nen-de,2,600")
+
+  // A mistake is still reported on its own line.
+  expect problem(text.replace("600", "many")).ends_with("line {text.count("\n")}")
+}
+
+test "a column that's used can't be there twice" {
+  expect problem("hours,source_words,{each("hours", "Hours\u{a0}")}\n1,300,2")
+    == "two columns have the same name, on line 1"
+}
+
 test "a spreadsheet's semicolons and decimal commas are read" {
   history = History.read("\u{feff}hours;source_words\r\n2,5;1000\r\n", none)
   expect history.pace() == Ratio { source: 1000, outcome: 250, jobs: 1 }
