@@ -46,6 +46,12 @@ test "other columns are ignored, even if two have one heading" {
   expect history.pace() == Ratio { source: 600, outcome: 200, jobs: 1 }
 }
 
+test "commas and line breaks in other headings don't hide the semicolons" {
+  others = List.filled_by(3, at => "\"client, \"\"name\"\" {at}\";\"due\ndate {at}\";").join("")
+  history = History.read("note;{others}hours;source_words\n7;7;7;7;7;7;7;2,5;600\n", none)
+  expect history.pace() == Ratio { source: 600, outcome: 250, jobs: 1 }
+}
+
 table Heading | text: Str {
   note        | "note"
   capital     | "Note"
