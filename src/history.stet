@@ -63,21 +63,56 @@ pub fn History.read(text: Str, pair: Str?) -> History {
 }
 
 fn read_jobs(text: Str) -> List<Job> {
-  separator = csv.guess_separator(text)
   columns = csv.column_names<Job>()
+  separator = separator_of(text, columns)
   options = csv.RecordOptions {
     allow_missing: columns.map(name => name[..]),
     trim_cells: true,
     decimal_mark: if separator == ';' { :comma } else { :point },
   }
 
-  var rows = csv.named_reader(text, separator), jobs = List<Job>()
-  rows.rename_columns(name => name.trim().lower_ascii())
+  numbered = number_other_headings(text, separator, columns)
+  var rows = csv.named_reader(numbered, separator), jobs = List<Job>()
+  rows.rename_columns(heading => unicode.name_key(heading))
   while rows.next() {
     if not rows.row.all(cell => cell.is_blank()) { jobs.push(rows.decode<Job>(options)) }
   }
 
   jobs
+}
+
+const separators: List<csv.Separator> = [',', ';', '\t', '|']
+
+// The guess stands unless another separator finds more of `columns`.
+fn separator_of(text: Str, columns: [Text]) -> csv.Separator {
+  var best = csv.guess_separator(text)
+  for other in separators {
+    if count_found(text, other, columns) > count_found(text, best, columns) { best = other }
+  }
+
+  best
+}
+
+fn count_found(text: Str, separator: csv.Separator, columns: [Text]) -> Size {
+  var header = csv.reader(text, separator)
+  _ = header.next() catch _ { return 0 }  // Quoted cells only parse with their own separator.
+  header.row.count(heading => columns.has(unicode.name_key(heading)))
+}
+
+// The reader refuses two columns with one heading, even if neither is among `columns`.
+fn number_other_headings(text: Str, separator: csv.Separator, columns: [Text]) -> Text {
+  var header = csv.reader(text, separator), changes = List<csv.Change>()
+  if not header.next() { return text }
+
+  for at, heading in header.row {
+    if not columns.has(unicode.name_key(heading)) {
+      changes.push(:set(header.row_number, at, "{at} {heading}"))
+    }
+  }
+
+  csv.with_changes(text, csv.Writer.for_programs(separator), changes) catch csv.MissingRow(_) {
+    panic("the header was just read")
+  }
 }
 
 fn Job.pair_key(self) -> Text { unicode.name_key(@pair else "") }
