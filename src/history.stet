@@ -36,8 +36,8 @@ pub fn History.read(text: Str, pair: Str?) -> History {
   // It has all the jobs in the pair that she asked for, and never mixes two pairs.
   claim if succeeds and read_jobs(text) returns all {
     match pair {
-      some(wanted) => result.jobs == all.filter(job => job.pair_key() == unicode.name_key(wanted))
-      none => result.jobs == all and every job in all { job.pair_key() == all[0].pair_key() }
+      some(wanted) => result.jobs == all.filter(job => job.is_in(wanted))
+      none => result.jobs == all and every job in all { job.is_in(all[0].pair else "") }
     }
   }
 
@@ -60,6 +60,10 @@ pub fn History.read(text: Str, pair: Str?) -> History {
   }
 
   History { jobs }
+}
+
+spec fn Job.is_in(self, pair: Str) -> Bool {
+  unicode.name_key(@pair else "") == unicode.name_key(pair)
 }
 
 fn read_jobs(text: Str) -> List<Job> {

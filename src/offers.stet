@@ -80,6 +80,8 @@ spec fn Entry.says(self, offer: Offer) -> Bool {
   (offer.client, offer.rate, offer.unit, offer.side) == (@client, @rate, @per, @of)
     and (offer.repeat_discount, offer.round_up_to) == (@repeat_discount, @round_up_to)
     and offer.unit_size == (@characters else @words else if @per == :line { 55 } else { 1 })
+    and (if @per is :word | :character { @characters is none and @words is none })
+    and (if @per == :page { @characters is not none or @words is not none })
     and @asks_for(offer.measure)
 }
 
