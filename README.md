@@ -65,7 +65,7 @@ Save it as plain text in UTF-8. A blank line ends a paragraph, and any other lin
 | `round_up_to` | 1 if a started unit is billed in full, 0.5 for half pages, and so on | 0.01 |
 
 ## The history
-It's a CSV file with a row for each past job, as in [example/jobs.csv](example/jobs.csv). Leave blank what you didn't record, and don't use thousands separators. If semicolons separate the cells, write hours with a decimal comma. Other columns are ignored.
+It's a CSV file with a row for each past job, as in [example/jobs.csv](example/jobs.csv). Leave blank what you didn't record, and don't use thousands separators. If semicolons separate the cells, write hours with a decimal comma. Other columns are ignored. Leave out any row of totals, which would count as a job.
 
 | Columns | Needed for |
 |-|-|
@@ -89,11 +89,11 @@ These are proved for every input. Each says where its proof stops.
 **Repeats**
 - A sentence is a repeat only if one with the same wording came before it, and then it always is. Its wording comes from that sentence alone. That a wording ignores just spacing and the encoding of accents is only tested.
 - Every first appearance is billed in full, and repeats at the client's discount, rounded up to the client's step. The fee is that times the rate, to the nearest cent.
-- Finding where sentences end is only tested. It's a heuristic, which an unusual abbreviation can fool, so look at `--repeats` if it matters.
+- Finding where sentences end is only tested. It's a heuristic, which an unusual abbreviation, a name such as Yahoo! or a page break can fool. Part of a new sentence may then be discounted, so look at `--repeats` if it matters.
 
 **Estimates**
 - A count is an estimate just when the client pays for the translation. It's then the source's count, scaled by the history's ratio for what that client counts, and rounded up.
-- A ratio comes from the totals of the past jobs that have both figures, in one language pair. The time is for all of the text's words, at that history's pace. Reading the CSV is only tested.
+- A ratio comes from the totals of the past jobs that have both figures, in one language pair. The time is for all of the text's words, at that history's pace. Reading the CSV, and so finding its `pair` column, is only tested.
 - The cell for hourly earnings always has `est.`. A fee, a billed quantity or a count has it just when it's an estimate, and a matching rate just when either of its counts is. Putting the cells under their headings, writing the numbers, and the lines below the tables are only tested, against a model, on every pair of counting rules and on generated offers.
 
 **Ranking**
