@@ -165,6 +165,48 @@ test "one offer for the source needs only words and hours, and has no rates to m
   })
 }
 
+// One offer for 14 words, so that only the history sets the pace.
+fn with_history(jobs: Str, scene: fn()) {
+  with_tool(() => {
+    write_file("text", "Open the lid and add fresh water. Close the lid and press the switch.\n")
+    write_file("offers", `[{"client": "Alder", "rate": 0.2, "per": "word", "of": "source"}]`)
+    write_file("jobs", jobs)
+    scene()
+  })
+}
+
+fn paid_at(hourly: Str, pace: Str) -> CommandResult {
+  printed("""
+    Offers by estimated earnings per working hour
+    #  Client    Per hour   Fee  Billed  Unit         Rate
+    1  Alder   est. {hourly}  2.80   14.00  source word  0.20
+
+    Counts by each client's rules
+    Client  Counted  In all  In repeats  Discount  Per unit
+    Alder   words        14           0        0%         1
+
+    What the estimates (est.) rest on
+    Time: est. 0 h 03 min for 14 source words, at {pace}.
+    """)
+}
+
+test "a row of totals isn't a job" with scenarios {
+  jobs = each(
+    "job,hours,source_words\nOven,13.5,4200\nTerms,,11500\nShop,,26500\nTotal,13.5,42200\n",
+    "job,pair,hours,source_words\nOven,en-de,13.5,4200\nTerms,en-de,,11500\nShop,en-de,,26500\n"
+      + "Total,,13.5,42200\n,,,\n",
+  )
+  with_history(jobs, () => {
+    expect run_compare() == paid_at("62.22", "311 an hour, as in 1 past job")
+  })
+}
+
+test "a last job is kept if only some of its figures are sums" with scenarios {
+  with_history("job,hours,source_words\nOven,4,1000\nTerms,6,2000\nShop,11,3000\n", () => {
+    expect run_compare() == paid_at("57.14", "286 an hour, as in 3 past jobs")
+  })
+}
+
 // The rest of this file checks `compare` against a model that shares no code with it.
 const model_text =
   "Shut the off-site lid.\n\nNow sign the hand-made day-book.\n\nShut the off-site lid."
