@@ -103,3 +103,103 @@ test "a history that can't give a pace is refused" {
   expect problem("hours,source_words\n92233720368547758,1\n1,1")
     == "the totals of source_words and hours are too large"
 }
+
+type Figure = Int where 1 <= it <= 3  // With so few, a row is often a sum by chance.
+
+// Its figures are in the order of `figure_columns`, and its hours are in hundredths.
+data PastJob { pair: Pair, figures: [Figure?; 7] }
+
+table Pair | text: Str {
+  blank    | ""
+  german   | "en-de"
+  french   | "en-fr"
+}
+
+const figure_columns = "hours,source_words,translated_words,source_characters,"
+  + "translated_characters,source_characters_without_spaces,translated_characters_without_spaces"
+
+// The ignored column has a number that's the sum of nothing.
+fn row_of(pair: Pair, figures: [Int?]) -> Text {
+  var cells: List<Text> = ["7", pair.text]
+  for column, figure in figures {
+    cells.push(match figure {
+      none => ""
+      some(hundredths) if column == 0 => Hours.units(hundredths).text()
+      some(length) => "{length}"
+    })
+  }
+
+  "{cells.join(",")}\n"
+}
+
+fn PastJob.row(self) -> Text { row_of(@pair, List.filled_by(7, column => @figures[column])) }
+
+fn PastJob.job(self) -> Job {
+  Job {
+    pair: if @pair == :blank { none } else { @pair.text },
+    hours: @figures[0].map(hundredths => Hours.units(hundredths)),
+    source_words: @figures[1],
+    translated_words: @figures[2],
+    source_characters: @figures[3],
+    translated_characters: @figures[4],
+    source_characters_without_spaces: @figures[5],
+    translated_characters_without_spaces: @figures[6],
+  }
+}
+
+fn sheet_of(jobs: [PastJob]) -> Text {
+  "number,pair,{figure_columns}\n{jobs.map(job => job.row()).join("")}"
+}
+
+fn sum_of(jobs: [PastJob], column: Int) -> Int { jobs.sum(job => job.figures[column] else 0) }
+
+test "a history with a row of totals has just the jobs above it" (
+  one: PastJob,
+  other: PastJob,
+  more: List<PastJob>,
+  pair: Pair,
+  is_summed: [Bool; 7],
+) {
+  jobs = [one, other] + more
+  blank = each("", "\n", " ,,,,,,,,\n,,,,,,,,")
+  for always in 0..7 {
+    sums: List<Int?> = List.filled_by(7, column => {
+      if column == always or is_summed[column] { sum_of(jobs, column) } else { none }
+    })
+
+    text = "{sheet_of(jobs)}{blank}\n{row_of(pair, sums)}{blank}"
+    expect read_jobs(text) == jobs.map(job => job.job())
+    expect read_jobs(text.replace(",", ";").replace(".", ",")) == jobs.map(job => job.job())
+  }
+}
+
+test "a row of sums is a job if one is out, or it isn't last, or it's below fewer than two" (
+  jobs: List<PastJob>,
+) {
+  sums: List<Int?> = List.filled_by(7, column => Length.of(sum_of(jobs, column)))
+  for column in 0..7 {
+    for wrong in [sum_of(jobs, column) - 1, sum_of(jobs, column) + 1].filter(it => it >= 1) {
+      var near = copy sums
+      near[column] = wrong
+      expect read_jobs(sheet_of(jobs) + row_of(:blank, near)).size == jobs.size + 1
+    }
+  }
+
+  no_figures = row_of(:blank, List.filled_by(7, _ => none))
+  expect read_jobs(sheet_of(jobs) + no_figures).size == jobs.size + 1
+  expect read_jobs(sheet_of(jobs) + row_of(:blank, sums) + no_figures).size == jobs.size + 2
+  if jobs.size < 2 {
+    expect read_jobs(sheet_of(jobs) + row_of(:blank, sums)).size == jobs.size + 1
+  }
+}
+
+test "only a row of totals may have a 0, and any other mistake in it is refused" {
+  above = "hours,source_words,translated_words\n1,300,\n2,400,\n"
+  expect read_jobs("{above}3,700,0").size == 2
+  expect problem("{above}{each("3,701,0", "0,700,", "3,700,-1", "3:00,700,")}").ends_with("line 4")
+}
+
+test "sums that are too large to hold aren't mistaken for totals" {
+  most = Int.max_value()
+  expect read_jobs("source_words\n{most}\n{most}\n{most}\n{each(most, most - 2)}").size == 4
+}
