@@ -65,7 +65,9 @@ Save it as plain text in UTF-8. A blank line ends a paragraph, and any other lin
 | `round_up_to` | 1 if a started unit is billed in full, 0.5 for half pages, and so on | 0.01 |
 
 ## The history
-It's a CSV file with a row for each past job, as in [example/jobs.csv](example/jobs.csv). Leave blank what you didn't record, and don't use thousands separators. If semicolons separate the cells, write hours with a decimal comma. Other columns are ignored. Leave out any row of totals, which would count as a job.
+It's a CSV file with a row for each past job, as in [example/jobs.csv](example/jobs.csv). Leave blank what you didn't record, and don't use thousands separators. If semicolons separate the cells, write hours with a decimal comma. Other columns are ignored.
+
+The last row that isn't blank is left out as a row of totals if two or more jobs are above it, it gives at least one figure, and each figure that it gives is exactly the sum of that column above it. Its pair and its other columns play no part in that. Every other row is a job.
 
 | Columns | Needed for |
 |-|-|
@@ -93,7 +95,7 @@ These are proved for every input. Each says where its proof stops.
 
 **Estimates**
 - A count is an estimate just when the client pays for the translation. It's then the source's count, scaled by the history's ratio for what that client counts, and rounded up.
-- A ratio comes from the totals of the past jobs that have both figures, in one language pair. The time is for all of the text's words, at that history's pace. Reading the CSV, and so finding its `pair` column, is only tested.
+- A ratio comes from the totals of the past jobs that have both figures, in one language pair. The time is for all of the text's words, at that history's pace. Reading the CSV, and so finding its `pair` column and any row of totals, is only tested.
 - The cell for hourly earnings always has `est.`. A fee, a billed quantity or a count has it just when it's an estimate, and a matching rate just when either of its counts is. Putting the cells under their headings, writing the numbers, and the lines below the tables are only tested, against a model, on every pair of counting rules and on generated offers.
 
 **Ranking**

@@ -22,6 +22,19 @@ data Job {
 
 Job is csv.Csv
 
+// Unlike a job's figure, a total can be 0, which is a spreadsheet's sum of an empty column.
+data Totals {
+  hours: Hours?,
+  source_words: Int?,
+  translated_words: Int?,
+  source_characters: Int?,
+  translated_characters: Int?,
+  source_characters_without_spaces: Int?,
+  translated_characters_without_spaces: Int?,
+}
+
+Totals is csv.Csv
+
 // The jobs of one language pair.
 pub type History { jobs: List<Job> }
 
@@ -78,11 +91,48 @@ fn read_jobs(text: Str) -> List<Job> {
   numbered = number_other_headings(text, separator, columns)
   var rows = csv.named_reader(numbered, separator), jobs = List<Job>()
   rows.rename_columns(heading => unicode.name_key(heading))
+  last = last_row_number(text, separator)
   while rows.next() {
-    if not rows.row.all(cell => cell.is_blank()) { jobs.push(rows.decode<Job>(options)) }
+    if is_blank(rows.row) { continue }
+    if rows.row_number == last and is_row_of_totals(rows, options, jobs) { break }
+
+    jobs.push(rows.decode<Job>(options))
   }
 
   jobs
+}
+
+fn is_blank(row: [Text]) -> Bool { row.all(cell => cell.is_blank()) }
+
+// Returns the number of the last row that isn't blank.
+fn last_row_number(text: Str, separator: csv.Separator) -> Size? {
+  var rows = csv.reader(text, separator), last: Size? = none
+  while rows.next() {
+    if not is_blank(rows.row) { last = rows.row_number }
+  }
+
+  last
+}
+
+fn is_row_of_totals(last: csv.Reader, options: csv.RecordOptions, above: [Job]) -> Bool {
+  row = last.decode<Totals>(options) catch _ { return false }  // It's then refused as a job.
+  columns: List<(Int?, List<Int?>)> = [
+    (row.hours?.units, above.map(job => job.hours?.units)),
+    (row.source_words, above.map(job => job.source_words)),
+    (row.translated_words, above.map(job => job.translated_words)),
+    (row.source_characters, above.map(job => job.source_characters)),
+    (row.translated_characters, above.map(job => job.translated_characters)),
+    (row.source_characters_without_spaces, above.map(job => job.source_characters_without_spaces)),
+    (
+      row.translated_characters_without_spaces,
+      above.map(job => job.translated_characters_without_spaces),
+    ),
+  ]
+  given = columns.filter(((total, _)) => total is not none)
+
+  above.size >= 2
+    and not given.is_empty()
+    and given.all(((total, figures)) => total == Int.of(figures.sum(figure => i128(figure else 0))))
 }
 
 const separators: List<csv.Separator> = [',', ';', '\t', '|']
