@@ -207,6 +207,14 @@ test "a last job is kept if only some of its figures are sums" with scenarios {
   })
 }
 
+test "a column headed Language pair keeps the pairs apart" with scenarios {
+  jobs = "job,Language pair,hours,source_words\nOven,en-de,10,3000\nShop,en-fr,10,6000\n"
+  with_history(jobs, () => {
+    expect run_compare() == refused("jobs: choose one of these with --pair: en-de, en-fr")
+    expect run_compare("--pair en-de") == paid_at("60.00", "300 an hour, as in 1 past job")
+  })
+}
+
 // The rest of this file checks `compare` against a model that shares no code with it.
 const model_text =
   "Shut the off-site lid.\n\nNow sign the hand-made day-book.\n\nShut the off-site lid."
