@@ -203,3 +203,44 @@ test "sums that are too large to hold aren't mistaken for totals" {
   most = Int.max_value()
   expect read_jobs("source_words\n{most}\n{most}\n{most}\n{each(most, most - 2)}").size == 4
 }
+
+table PairHeading | text: Str {
+  short           | "pair"
+  spaced          | "language pair"
+  underscored     | "language_pair"
+  capitals        | " Language Pair\u{a0}"
+  shouted         | "\u{3000}LANGUAGE_PAIR "
+  no_break        | "Language\u{a0}pair"
+  two_lines       | "\"Language \npair\""
+}
+
+test "jobs in two pairs are never pooled, under any of the headings" (
+  others: List<Heading>,
+  pairs: List<Pair>,
+) {
+  heading = each(PairHeading.all)
+  separator = each(",", ";")
+  before = others.map(it => "{it.text}{separator}").join("")
+  var text = "{before}{heading.text}{separator}hours{separator}source_words\n"
+  for pair in pairs {
+    text.add((others.map(_ => "7") + [Text(pair.text), "1", "300\n"]).join(separator))
+  }
+
+  expect problem(text).starts_with("choose one of these") == pairs.any(pair => pair != pairs[0])
+  for pair in pairs {
+    expect History.read(text, pair.text).pace().jobs == pairs.count(other => other == pair)
+  }
+
+  // A mistake is still reported on its own line.
+  if not pairs.is_empty() {
+    expect problem("{text.trim_suffix("300\n")}many").ends_with("line {text.count("\n")}")
+  }
+}
+
+test "a language pair column is ignored beside a pair column, and refused beside its like" {
+  other = each(PairHeading.all.filter(it => it != :short)).text
+  plain = read_jobs("pair,hours\nen-de,1")
+  expect read_jobs("{other},Pair,{other},hours\nen-fr,en-de,en-it,1") == plain
+  expect problem("language_pair,{other},hours\nen-de,en-fr,1")
+    == "two columns have the same name, on line 1"
+}
