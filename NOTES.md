@@ -6,7 +6,6 @@
 - **Should only whole paragraphs be discounted?** A break that looks sure can still be false, and then part of a new sentence can be discounted. That happens after an unknown abbreviation (art. L, Hindi प्रो.), after a name such as Yahoo!, and at a page break inside a sentence. Here sentences are matched, as the spec asks, and `--repeats` shows them. Matching whole paragraphs would miss most repeats.
 - **Is a hyphen at the end of a line inside a word?** Here it always is, which suits well-known. But Ein- und Ausgang, wrapped at its hyphen, loses a word or a space, and a typesetter's trans-lation gains a hyphen. Telling them apart takes a dictionary.
 - **Should a Thai, Lao or Khmer source be refused?** Here a run between spaces is one word, so a whole sentence may be. That makes a fee by the word far too low, and the time too, unless her past jobs were counted in the same way.
-- **Should the history be checked for a misnamed `pair` column?** Here other columns are ignored, so one called "language pair" lets pairs be pooled, with no warning.
 - **Should a text with markup be refused?** Here RTF or HTML is counted as it stands, with its tags.
 - **Does Chinese or Japanese punctuation separate Latin words?** Here a stop (。！？) does, since a sentence can end there, so PDF。Word is two words. A comma (、) doesn't, like any other punctuation, so PDF、Word is one. A client's software may count two.
 - **Can offers be in different currencies?** The spec gives no exchange rates, so all are taken to be in one currency, with cents.
@@ -19,6 +18,7 @@
 5. No offer is ranked above one that would pay me more per hour, and none is left out.
 6. If I ask for a matching rate, I don't earn less than from the offer that it matches.
 7. A history with a row of totals is compared on just the jobs above that row.
+8. Jobs in two language pairs are never pooled, whether the pair column is headed `pair`, `language pair` or `language_pair`.
 
 ## Other rules
 - A word is a run between spaces, dashes or Chinese and Japanese stops (。！？) that has a letter or a digit. An apostrophe or a slash doesn't split it. Each Chinese or Japanese character is a word. Thai and other scripts without spaces aren't split into words.
@@ -28,6 +28,7 @@
 - A line break isn't a space after a word's hyphen, or inside Chinese or Japanese text, with its quotes and dashes. Between that and a Latin word or a digit it is one, except beside 。！？、，；or ：. A page break ends a paragraph.
 - A sentence ends with its paragraph, or at a stop, question mark or exclamation mark before a letter that isn't lower case. It doesn't end after what may be an abbreviation (which includes any word of up to four letters that begins with a capital, such as Ann or PDF), an initial, an ordinal (up to three digits, or Roman), an ellipsis, or a quoted question or exclamation. Those count even at the end of a longer word, as in ex-Gov., though not in E-Mail or isn't. A no-break space after a stop also keeps it going, and so does an accent on the stop or on its space.
 - The size or kind of a space, and the encoding of accents, don't make two sentences different.
+- A heading's case, and the spaces around it, don't matter. Nor does the kind of space in `language pair`. Two columns for one thing are refused, such as `language pair` and `language_pair` with no `pair`.
 - A row of totals is left out before a pair is chosen or checked. It may give 0 for an empty column, though a job can't. A row with only a name, a note or a pair isn't blank, and is a job with no figures.
 - Pace and growth come from the totals of the past jobs that record both figures, so a long job weighs more. If no job has the figures that an offer needs, the comparison is refused.
 - An estimated count is the source's count by the client's rules, times the growth, rounded up. Its repeats grow in the same way.

@@ -75,7 +75,7 @@ The last row that isn't blank is left out as a row of totals if two or more jobs
 | `translated_words` | an offer for translated words |
 | `source_characters` and `translated_characters` | an offer for translated characters with spaces |
 | `source_characters_without_spaces` and `translated_characters_without_spaces` | the same without spaces |
-| `pair`, such as en-de | a history of several language pairs. Choose one with `--pair en-de` |
+| `pair`, such as en-de | a history of several language pairs. Choose one with `--pair en-de`. If no column is headed `pair`, one headed `language pair` or `language_pair` is used |
 
 [NOTES.md](NOTES.md) has the finer rules of counting and rounding.
 

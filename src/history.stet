@@ -90,7 +90,7 @@ fn read_jobs(text: Str) -> List<Job> {
 
   numbered = number_other_headings(text, separator, columns)
   var rows = csv.named_reader(numbered, separator), jobs = List<Job>()
-  rows.rename_columns(heading => unicode.name_key(heading))
+  rows.rename_columns(heading => column_of(heading))
   last = last_row_number(text, separator)
   while rows.next() {
     if is_blank(rows.row) { continue }
@@ -150,7 +150,12 @@ fn separator_of(text: Str, columns: [Text]) -> csv.Separator {
 fn count_found(text: Str, separator: csv.Separator, columns: [Text]) -> Size {
   var header = csv.reader(text, separator)
   _ = header.next() catch _ { return 0 }  // Quoted cells only parse with their own separator.
-  header.row.count(heading => columns.has(unicode.name_key(heading)))
+  header.row.count(heading => columns.has(column_of(heading)))
+}
+
+fn column_of(heading: Str) -> Text {
+  key = unicode.name_key(heading)
+  if unicode.words(key).join(" ") is "language pair" | "language_pair" { "pair" } else { key }
 }
 
 // The reader refuses two columns with one heading, even if neither is among `columns`.
@@ -158,10 +163,11 @@ fn number_other_headings(text: Str, separator: csv.Separator, columns: [Text]) -
   var header = csv.reader(text, separator), changes = List<csv.Change>()
   if not header.next() { return text }
 
+  // Beside a column that's headed "pair", one with another name for it is ignored.
+  has_pair = header.row.any(heading => unicode.name_key(heading) == "pair")
   for at, heading in header.row {
-    if not columns.has(unicode.name_key(heading)) {
-      changes.push(:set(header.row_number, at, "{at} {heading}"))
-    }
+    column = if has_pair { unicode.name_key(heading) } else { column_of(heading) }
+    if not columns.has(column) { changes.push(:set(header.row_number, at, "{at} {heading}")) }
   }
 
   csv.with_changes(text, csv.Writer.for_programs(separator), changes) catch csv.MissingRow(_) {
