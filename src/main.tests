@@ -34,6 +34,24 @@ test "--paragraph-per-line counts no space for a line break" with scenarios {
   })
 }
 
+test "a page break inside a sentence doesn't get its start discounted" with scenarios {
+  with_tool(() => {
+    write_file(
+      "text",
+      "Please read the\n\n\u{c}manual first.\n\nPlease read the\n\u{c}warranty too.\n",
+    )
+    expect run_command("count text --repeats") == printed("""
+                                 In all  In repeats
+      Sentences                       2           0
+      Words                          10           0
+      Characters with spaces         58           0
+      Characters without spaces      50           0
+
+      No sentence is repeated.
+      """)
+  })
+}
+
 test "a file that's missing or isn't UTF-8 is refused" with scenarios {
   with_tool(() => {
     write_file("latin1", ['c', 'a', 'f', 0xe9])
