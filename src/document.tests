@@ -234,3 +234,45 @@ test "a paragraph is cut only between characters, and between words" (edges: Lis
   expect cut.flat_map(kinds => kinds) == counting.kinds_of(paragraph)
   for at in 1..cut.size { expect cut[at - 1].last() is some(:space | :wide_stop) }
 }
+
+// What the lines around a page break can have, and still be blank.
+table Blank | text: Str {
+  line      | "\n"
+  windows   | "\r\n"
+  old_mac   | "\r"
+  spaces    | "\n \t\u{a0}\n"
+  invisible | "\n\u{200b}\u{ad}\n"
+  page      | "\u{c}"
+}
+
+data PageBreak { before: List<Blank>, after: List<Blank> }
+
+fn PageBreak.text(self) -> Text {
+  "{@before.map(it => it.text).join("")}\u{c}{@after.map(it => it.text).join("")}"
+}
+
+// Each of these is joined to the next line in its own way.
+table Line    | text: Str {
+  unfinished  | "Please read the"
+  finished    | "manual first."
+  indented    | "  Go on. "
+  hyphenated  | "well-"
+  soft_hyphen | "trans\u{ad}"
+  ideograph   | "雨"
+  quote       | "”"
+  wide_stop   | "PDF。"
+  paragraphs  | "Go on.\n\nGo on."
+}
+
+test "a page break in place of a line break changes no count and no repeat" (
+  lines: List<(Line, PageBreak?)>,
+  layout: Layout,
+) {
+  var unpaged = "", paged = ""
+  for (line, page_break) in lines {
+    unpaged.add("{line.text}\n")
+    paged.add("{line.text}{page_break?.text() else "\n"}")
+  }
+
+  expect Document.read(paged, layout).sentences == Document.read(unpaged, layout).sentences
+}
