@@ -39,7 +39,7 @@ To get a text's plain counts for your records, and see which sentences are taken
 It exits with 1 if a file is wrong, 2 if the command line is, and 3 if its output was lost. It changes no file.
 
 ## The text
-Save it as plain text in UTF-8. A blank line ends a paragraph, and any other line break counts as a space. If each line is a paragraph, as word processors save them, add `--paragraph-per-line`.
+Save it as plain text in UTF-8. A blank line ends a paragraph, and any other line break counts as a space. A page break, with any blank lines around it, counts as one line break. If each line is a paragraph, as word processors save them, add `--paragraph-per-line`.
 
 ## The offers
 
@@ -85,13 +85,13 @@ These are proved for every input. Each says where its proof stops.
 **Counting**
 - An offer has the rate and the rules that its entry in the offers file gives. Decoding the JSON, and that a good file is accepted, are only tested.
 - A word count follows the client's rule for hyphens. Splitting at hyphens never gives fewer words than joining, and adds at most one for each hyphen. A character count leaves out just the spaces and hyphens that the client's rules do. Telling what is one character, and which are letters, spaces and hyphens, is only tested.
-- The sentences are exactly the text's paragraphs, with nothing lost or doubled, and each is counted once, as it was written. Finding the paragraphs is only tested.
+- The sentences are exactly the text's paragraphs, with nothing lost or doubled, and each is counted once, as it was written. Finding the paragraphs is only tested, and so is that a page break counts as a line break.
 - If a paragraph is cut only between characters and between words, its sentences' counts add up to its own. That it's always cut there is only tested, on generated texts.
 
 **Repeats**
 - A sentence is a repeat only if one with the same wording came before it, and then it always is. Its wording comes from that sentence alone. That a wording ignores just spacing and the encoding of accents is only tested.
 - Every first appearance is billed in full, and repeats at the client's discount, rounded up to the client's step. The fee is that times the rate, to the nearest cent.
-- Finding where sentences end is only tested. It's a heuristic, which an unusual abbreviation, a name such as Yahoo! or a page break can fool. Part of a new sentence may then be discounted, so look at `--repeats` if it matters.
+- Finding where sentences end is only tested. It's a heuristic, which an unusual abbreviation or a name such as Yahoo! can fool. Part of a new sentence may then be discounted, so look at `--repeats` if it matters.
 
 **Estimates**
 - A count is an estimate just when the client pays for the translation. It's then the source's count, scaled by the history's ratio for what that client counts, and rounded up.

@@ -36,25 +36,34 @@ pub fn paragraphs_of(text: Str, layout: Layout) -> List<Text> {
   paragraphs
 }
 
-// A page break or a paragraph separator becomes a blank line.
+// A page break, with the blank lines around it, is one line break, since a page may end anywhere.
+// A paragraph separator becomes a blank line.
 fn lines_of(text: Str) -> List<Text> {
   var unified = text.replace("\r\n", "\n")
   for line_break in ["\r", "\u{b}", "\u{85}", "\u{2028}"] {
     unified = unified.replace(line_break, "\n")
   }
 
-  for paragraph_break in ["\u{c}", "\u{2029}"] {
-    unified = unified.replace(paragraph_break, "\n\n")
+  var lines = List<Text>()
+  for section in unified.split_text("\u{2029}") {
+    for page in section.split('\u{c}') { lines.append(without_blank_ends(page.lines())) }
+    lines.push("")
   }
 
-  unified.lines().map(line => Text(line))
+  lines
+}
+
+fn without_blank_ends(lines: [Str]) -> List<Text> {
+  first = lines.find_where(line => has_print(line)) else return []
+  last = lines.find_last_where(line => has_print(line)) else panic("a line was just found")
+  lines[first..=last].map(line => Text(line))
 }
 
 // A joiner or a variation selector stays if it's part of a character that can be seen.
 fn without_invisibles(line: Str) -> Text {
   var visible = ""
   for grapheme in unicode.graphemes(line) {
-    if grapheme.chars.any(c => not c.is_space() and not is_invisible(c)) {
+    if has_print(grapheme) {
       visible.add(grapheme)
     } else if grapheme.chars.first() is some(c) and c.is_space() {
       visible.push_char(c)
@@ -62,6 +71,10 @@ fn without_invisibles(line: Str) -> Text {
   }
 
   visible
+}
+
+fn has_print(text: Str) -> Bool {
+  text.chars.any(c => not c.is_space() and not is_invisible(c))
 }
 
 fn is_invisible(c: Char) -> Bool {

@@ -6,7 +6,15 @@ test "a line break is one space, and a blank line ends the paragraph" {
   expect paragraphs_of(text, :paragraph_per_line) == ["one  two", "three", "four"]
 }
 
-test "a page break ends a paragraph" { expect wrapped("one\u{c}two") == ["one", "two"] }
+test "a page break ends a paragraph only if a line break does" {
+  text = "one{each("\u{c}", "\n\n\u{c}\n\n")}two"
+  expect wrapped(text) == ["one two"]
+  expect paragraphs_of(text, :paragraph_per_line) == ["one", "two"]
+}
+
+test "a paragraph separator ends a paragraph, even beside a page break" {
+  expect wrapped("one{each("\u{2029}", "\u{2029}\u{c}", "\u{c}\u{2029}")}two") == ["one", "two"]
+}
 
 test "a word that's broken across lines stays whole" {
   expect wrapped("well-\nknown") == ["well-known"]
