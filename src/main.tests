@@ -52,6 +52,21 @@ test "a page break inside a sentence doesn't get its start discounted" with scen
   })
 }
 
+test "Chinese and Japanese commas and colons separate words, and end no sentence" with scenarios {
+  with_tool(() => {
+    write_file("text", "PDF、Word，Excel；Visio：Teams\n")
+    expect run_command("count text --repeats") == printed("""
+                                 In all  In repeats
+      Sentences                       1           0
+      Words                           5           0
+      Characters with spaces         26           0
+      Characters without spaces      26           0
+
+      No sentence is repeated.
+      """)
+  })
+}
+
 test "a file that's missing or isn't UTF-8 is refused" with scenarios {
   with_tool(() => {
     write_file("latin1", ['c', 'a', 'f', 0xe9])
