@@ -276,3 +276,31 @@ test "a page break in place of a line break changes no count and no repeat" (
 
   expect Document.read(paged, layout).sentences == Document.read(unpaged, layout).sentences
 }
+
+table Mark  | text: Str {
+  list      | "、"
+  comma     | "，"
+  semicolon | "；"
+  colon     | "："
+}
+
+table Item   | text: Str   | joined: Int | split: Int {
+  name       | "Word"      | 1           | 1
+  number     | "120"       | 1           | 1
+  compound   | "E-Mail"    | 1           | 2
+  ideographs | "翻訳"      | 2           | 2
+  bracketed  | "「Excel」" | 1           | 1
+  sign       | "%"         | 0           | 0
+}
+
+test "a list with wide marks is one sentence, with all of its items' words" (
+  items: List<(Mark, Item)>,
+) {
+  text = "PDF{items.map(((mark, item)) => "{mark.text}{item.text}").join("")}"
+  list = Document.read(text, :wrapped)
+  split: Measure = :words(counting.WordRules { splits_at_hyphens: true })
+  expect list.count(counting.plain_words).total() == 1 + items.sum(((_, item)) => item.joined)
+  expect list.count(split).total() == 1 + items.sum(((_, item)) => item.split)
+  expect list.count(counting.without_spaces).total() == text.char_count()
+  expect list.sentences.size == 1
+}
