@@ -7,7 +7,6 @@
 - **Is a hyphen at the end of a line inside a word?** Here it always is, which suits well-known. But Ein- und Ausgang, wrapped at its hyphen, loses a word or a space, and a typesetter's trans-lation gains a hyphen. Telling them apart takes a dictionary.
 - **Should a Thai, Lao or Khmer source be refused?** Here a run between spaces is one word, so a whole sentence may be. That makes a fee by the word far too low, and the time too, unless her past jobs were counted in the same way.
 - **Should a text with markup be refused?** Here RTF or HTML is counted as it stands, with its tags.
-- **Does Chinese or Japanese punctuation separate Latin words?** Here a stop (。！？) does, since a sentence can end there, so PDF。Word is two words. A comma (、) doesn't, like any other punctuation, so PDF、Word is one. A client's software may count two.
 - **Can offers be in different currencies?** The spec gives no exchange rates, so all are taken to be in one currency, with cents.
 
 ## Rules that must always hold
@@ -22,7 +21,7 @@
 9. Without `--paragraph-per-line`, a page break in place of a line break inside a paragraph changes no count and no repeat.
 
 ## Other rules
-- A word is a run between spaces, dashes or Chinese and Japanese stops (。！？) that has a letter or a digit. An apostrophe or a slash doesn't split it. Each Chinese or Japanese character is a word. Thai and other scripts without spaces aren't split into words.
+- A word is a run between spaces, dashes or the Chinese and Japanese marks 。！？、，；and ： that has a letter or a digit. The last four end no sentence. An apostrophe or a slash doesn't split it. Each Chinese or Japanese character is a word. Thai and other scripts without spaces aren't split into words.
 - A letter with its accents is one character, and so is an emoji. Invisible characters, such as a soft hyphen, aren't counted.
 - A tab or a no-break space is a space. Spaces at the ends of a line, and the breaks between paragraphs, aren't counted. Those after a sentence belong to it.
 - Hyphens are -, U+2010 and the non-breaking U+2011. An en or em dash isn't one: it always splits words, and is always a character.

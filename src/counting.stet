@@ -10,8 +10,9 @@ pub type Kind =
   | space
   | hyphen
   | dash
-  | wide_stop  // ends a Chinese or Japanese sentence, with no space after it
-  | symbol     // punctuation, and anything else
+  | wide_stop   // ends a Chinese or Japanese sentence, with no space after it
+  | wide_comma  // or a colon or a semicolon, which separates words but ends no sentence
+  | symbol      // punctuation, and anything else
 
 // What is counted, and by which rules.
 pub type Measure = words(WordRules) | characters(CharacterRules)
@@ -29,6 +30,7 @@ pub fn kind_of(c: Char) -> Kind {
   if c is '-' | '\u{2010}' | '\u{2011}' { return :hyphen }
   if c is '\u{2012}'..='\u{2015}' { return :dash }
   if is_wide_stop(c) { return :wide_stop }
+  if is_wide_comma(c) { return :wide_comma }
 
   is_number = unicode.category(c) is :decimal_number | :letter_number | :other_number
   if not unicode.is_letter(c) and not is_number { return :symbol }
@@ -40,6 +42,7 @@ pub fn kind_of(c: Char) -> Kind {
 }
 
 pub fn is_wide_stop(c: Char) -> Bool { c is '。' | '！' | '？' }
+pub fn is_wide_comma(c: Char) -> Bool { c is '、' | '，' | '；' | '：' }
 
 // Returns one kind for each character that a reader sees. A letter with its accents is one, and so
 // is an emoji that's made of several parts.
@@ -79,7 +82,8 @@ spec fn words_in(kinds: [Kind], rules: WordRules) -> Int {
 }
 
 spec fn separates_words(kind: Kind, rules: WordRules) -> Bool {
-  kind is :space | :dash | :wide_stop | :ideograph or (kind == :hyphen and rules.splits_at_hyphens)
+  kind is :space | :dash | :wide_stop | :wide_comma | :ideograph
+    or (kind == :hyphen and rules.splits_at_hyphens)
 }
 
 fn count_characters(kinds: [Kind], rules: CharacterRules) -> Size {
@@ -90,7 +94,7 @@ fn count_characters(kinds: [Kind], rules: CharacterRules) -> Size {
     is_counted = match kind {
       :space => rules.counts_spaces
       :hyphen => rules.counts_hyphens
-      :letter | :ideograph | :dash | :wide_stop | :symbol => true
+      :letter | :ideograph | :dash | :wide_stop | :wide_comma | :symbol => true
     }
 
     if is_counted { count += 1 }
@@ -112,7 +116,7 @@ fn count_words(kinds: [Kind], rules: WordRules) -> Size {
     if kind == :ideograph or (kind == :letter and not is_in_word) { count += 1 }
     is_in_word = match kind {
       :letter => true
-      :space | :dash | :wide_stop | :ideograph => false
+      :space | :dash | :wide_stop | :wide_comma | :ideograph => false
       :hyphen => is_in_word and not rules.splits_at_hyphens
       :symbol => is_in_word
     }

@@ -1,6 +1,6 @@
 // Recovers a file's paragraphs, so that the way it was saved or wrapped doesn't change a count.
 import unicode
-import ./counting { is_wide_stop, kind_of }
+import ./counting { is_wide_comma, is_wide_stop, kind_of }
 
 pub type Layout =
   | wrapped  // only a blank line ends a paragraph
@@ -98,7 +98,7 @@ fn needs_space(before: Char?, after: Char?) -> Bool {
 }
 
 // These have no space beside them, even next to a Latin word.
-fn is_wide_pause(c: Char) -> Bool { is_wide_stop(c) or c is '、' | '，' | '；' | '：' }
+fn is_wide_pause(c: Char) -> Bool { is_wide_stop(c) or is_wide_comma(c) }
 
 fn is_unspaced(c: Char) -> Bool {
   kind_of(c) == :ideograph or c is '\u{3001}'..='\u{30ff}' | '\u{ff01}'..='\u{ff65}'
