@@ -248,6 +248,20 @@ test "a column headed Language pair keeps the pairs apart" with scenarios {
   })
 }
 
+test "a Thai text is refused for a client who counts words, and for no other" with scenarios {
+  birke = `{"client": "Birke", "rate": 1.35, "per": "line", "of": "source"}`
+  cedro = `{"client": "Cedro", "rate": 30, "per": "page", "words": 250, "of": "source"}`
+  with_history("hours,source_words\n10,3000\n", () => {
+    write_file("text", "กรุณาอ่านคู่มือก่อนใช้งาน PDF ปิดฝาให้สนิท\n")
+    write_file("offers", "[{birke}, {cedro}]")
+    expect run_compare() == refused("text: this script's words can't be counted for Cedro")
+
+    write_file("offers", "[{birke}]")
+    expect run_compare().stdout.contains("Birke   characters with spaces      32")
+    expect run_command("count text").stdout.contains("Words                           3")
+  })
+}
+
 // The rest of this file checks `compare` against a model that shares no code with it.
 const model_text =
   "Shut the off-site lid.\n\nNow sign the hand-made day-book.\n\nShut the off-site lid."
