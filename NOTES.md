@@ -5,7 +5,6 @@
 - **What is the same sentence?** Here, one with the same letters, case and punctuation. Where it's doubtful whether a sentence has ended, it goes on, so a doubt can miss a repeat but doesn't discount new text. A client's own software may find more, such as the sentence after one that ends in Ann, PDF or 120.
 - **Should only whole paragraphs be discounted?** A break that looks sure can still be false, and then part of a new sentence can be discounted. That happens after an unknown abbreviation (art. L, Hindi प्रो.), and after a name such as Yahoo!. Here sentences are matched, as the spec asks, and `--repeats` shows them. Matching whole paragraphs would miss most repeats.
 - **Is a hyphen at the end of a line inside a word?** Here it always is, which suits well-known. But Ein- und Ausgang, wrapped at its hyphen, loses a word or a space, and a typesetter's trans-lation gains a hyphen. Telling them apart takes a dictionary.
-- **Should a Thai, Lao or Khmer source be refused?** Here a run between spaces is one word, so a whole sentence may be. That makes a fee by the word far too low, and the time too, unless her past jobs were counted in the same way.
 - **Should a text with markup be refused?** Here RTF or HTML is counted as it stands, with its tags.
 - **Can offers be in different currencies?** The spec gives no exchange rates, so all are taken to be in one currency, with cents.
 
@@ -21,7 +20,8 @@
 9. Without `--paragraph-per-line`, a page break in place of a line break inside a paragraph changes no count and no repeat.
 
 ## Other rules
-- A word is a run between spaces, dashes or the Chinese and Japanese marks 。！？、，；and ： that has a letter or a digit. The last four end no sentence. An apostrophe or a slash doesn't split it. Each Chinese or Japanese character is a word. Thai and other scripts without spaces aren't split into words.
+- A word is a run between spaces, dashes or the Chinese and Japanese marks 。！？、，；and ： that has a letter or a digit. The last four end no sentence. An apostrophe or a slash doesn't split it. Each Chinese or Japanese character is a word.
+- In telling whether a text is mostly Thai, Lao, Khmer or Burmese, a letter with its marks is one, and so is a Chinese or Japanese character. Repeats count, and digits don't. The refusal covers offers for translated words too, and names the first such client in the offers file.
 - A letter with its accents is one character, and so is an emoji. Invisible characters, such as a soft hyphen, aren't counted.
 - A tab or a no-break space is a space. Spaces at the ends of a line, and the breaks between paragraphs, aren't counted. Those after a sentence belong to it.
 - Hyphens are -, U+2010 and the non-breaking U+2011. An en or em dash isn't one: it always splits words, and is always a character.

@@ -41,6 +41,8 @@ It exits with 1 if a file is wrong, 2 if the command line is, and 3 if its outpu
 ## The text
 Save it as plain text in UTF-8. A blank line ends a paragraph, and any other line break counts as a space. A page break, with any blank lines around it, counts as one line break. If each line is a paragraph, as word processors save them, add `--paragraph-per-line`.
 
+Thai, Lao, Khmer and Burmese have no spaces between words. If more than half of a text's letters are in those scripts, `compare` refuses any offer that counts words, also in lines or pages of words.
+
 ## The offers
 
     [
@@ -85,6 +87,7 @@ These are proved for every input. Each says where its proof stops.
 **Counting**
 - An offer has the rate and the rules that its entry in the offers file gives. Decoding the JSON, and that a good file is accepted, are only tested.
 - A word count follows the client's rule for hyphens. Splitting at hyphens never gives fewer words than joining, and adds at most one for each hyphen. A character count leaves out just the spaces and hyphens that the client's rules do. Telling what is one character, and which are letters, spaces and hyphens, is only tested.
+- If a text is found to be mostly Thai, Lao, Khmer or Burmese, no offer that counts words is ranked. A comparison is refused for its script only then, and only if it has such an offer. Finding that most letters are in those scripts, and naming the first such client, are only tested.
 - The sentences are exactly the text's paragraphs, with nothing lost or doubled, and each is counted once, as it was written. Finding the paragraphs is only tested, and so is that a page break counts as a line break.
 - If a paragraph is cut only between characters and between words, its sentences' counts add up to its own. That it's always cut there is only tested, on generated texts.
 

@@ -22,12 +22,24 @@ pub data Match { rate: OfferedRate, is_estimate: Bool }
 
 pub data NoWords {}
 
+// The client counts words, and the text's script doesn't show where they end.
+pub data UncountableWords { client: Text }
+
 // This is about the count, the quantity and the fee. Hourly earnings are always an estimate.
 pub fn Quote.is_estimate(self) -> Bool { @growth is not none }
 
 pub fn compare(text: Document, offered: [Offer], past: History) -> Comparison {
   // Only a text with no word outside its repeats is refused as having none.
   claim (fails NoWords) == (text.count(counting.plain_words).first == 0)
+
+  // Words that can't be counted are never billed, and no other offer is refused for its script.
+  claim if succeeds and text.has_uncountable_words() {
+    every each in result.quotes { each.offer.measure is :characters(_) }
+  }
+
+  claim if fails UncountableWords(_) {
+    text.has_uncountable_words() and offered.any(offer => offer.measure is :words(_))
+  }
 
   // Every offer is ranked once.
   claim if succeeds {
@@ -68,6 +80,11 @@ pub fn compare(text: Document, offered: [Offer], past: History) -> Comparison {
 
   words = text.count(counting.plain_words)
   if words.first == 0 { fail NoWords {} }
+
+  by_words = offered.first_where(offer => offer.measure is :words(_))
+  if by_words is some(offer) and text.has_uncountable_words() {
+    fail UncountableWords { client: offer.client }
+  }
 
   work = Work { source_words: words.total(), pace: past.pace() }
   quotes = offered.map(offer => quote(text, offer, past, work))

@@ -32,7 +32,7 @@ test "a translation is estimated by the ratio that suits the client's rules" {
   expect ranked.quotes[1].count == Count { first: 33 * 3, repeated: 17 * 3 }
 }
 
-test "any text is either quoted for or has no words" (
+test "any text is either quoted for or has no words that can be counted" (
   text: Text,
   measure: counting.Measure,
   side: offers.Side,
@@ -40,9 +40,12 @@ test "any text is either quoted for or has no words" (
 ) {
   plain = offers.read(`[{"client": "A", "rate": 1, "per": "word", "of": "source"}]`)[0]
   offer = Offer { ..plain, measure, side, repeat_discount }
-  twice = Document.read("{text}\n\n{text}", :wrapped)
+  once = "{text}{each("", "ปิดฝาให้สนิท")}"
+  twice = Document.read("{once}\n\n{once}", :wrapped)
   if twice.count(counting.plain_words).total() == 0 {
     expect compare(twice, [offer], past()) fails NoWords {}
+  } else if measure is :words(_) and twice.has_uncountable_words() {
+    expect compare(twice, [offer], past()) fails UncountableWords { client: "A" }
   } else {
     expect compare(twice, [offer], past()).quotes[0].fee >= 1
   }

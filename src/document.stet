@@ -98,6 +98,30 @@ pub spec fn Document.has_new_word(self) -> Bool {
   @sentences.any(it => not it.is_repeat and (it.kinds.has(:letter) or it.kinds.has(:ideograph)))
 }
 
+// Thai, Lao, Khmer and Burmese have no spaces between words, so a whole sentence may count as one.
+pub fn Document.has_uncountable_words(self) -> Bool {
+  // Most texts have none of these scripts, and this is much quicker than counting their letters.
+  if not @sentences.any(it => it.wording.chars.any(c => is_in_unspaced_script(c))) { return false }
+
+  var letters: Size = 0, unspaced: Size = 0
+  for sentence in @sentences {
+    for grapheme in unicode.graphemes(sentence.wording) {
+      c = grapheme.chars.first() else panic("a grapheme isn't empty")
+      if not unicode.is_letter(c) { continue }
+
+      letters += 1
+      if is_in_unspaced_script(c) { unspaced += 1 }
+    }
+  }
+
+  unspaced * 2 > letters
+}
+
+// Thai comes first in Unicode, so the characters before it needn't be looked up.
+fn is_in_unspaced_script(c: Char) -> Bool {
+  c >= 'ก' and unicode.script(c) is :thai | :lao | :khmer | :myanmar
+}
+
 pub fn Document.count_sentences(self) -> Count {
   Count {
     first: @sentences.count(sentence => not sentence.is_repeat),

@@ -71,6 +71,8 @@ fn compare(file: cli.File, options: CompareOptions) -> Text {
       offers.BadOffers(bad) => bad_file(options.offers, bad.message)
       history.BadHistory(bad) => bad_file(options.history, bad.message)
       comparison.NoWords(_) => bad_file(file, "there are no words to translate")
+      comparison.UncountableWords(offer) =>
+        bad_file(file, "this script's words can't be counted for {offer.client}")
       billing.TooLarge(_) => BadInput {
         message: "a figure is too large: check the offers and the history",
       }
