@@ -77,6 +77,14 @@ test "a file that's missing or isn't UTF-8 is refused" with scenarios {
   })
 }
 
+test "an RTF file is refused" with scenarios {
+  with_tool(() => {
+    write_file("text", `{\rtf1\ansi\deff0 {\fonttbl {\f0 Times;}} Close the lid.\par}` + "\n")
+    expect run_command("count text --repeats")
+      == refused("text: this is RTF, so save it as plain text")
+  })
+}
+
 test "a wrong command line exits with 2" with scenarios {
   with_tool(() => {
     expect run_command("count").exit_code == 2
