@@ -206,6 +206,25 @@ test "one offer for the source needs only words and hours, and has no rates to m
   })
 }
 
+// A word processor may also write bytes that aren't UTF-8, or end the file with a zero.
+test "both commands refuse whatever begins as RTF does" (rest: List<u8>) with scenarios {
+  mark = each("", "\u{feff}")
+  with_example(() => {
+    write_file("text", concat([mark, `{\rtf`, rest]))
+    expect run_command("count text") == refused("text: this is RTF, so save it as plain text")
+    expect run_compare() == refused("text: this is RTF, so save it as plain text")
+  })
+}
+
+test "any other text is counted as it stands, with its markup" with scenarios {
+  text = each(`See {\rtf1 here}`, ` {\rtf1 begins it}`, `{\rt is not}`, `<p class="a">Go on.</p>`)
+  with_example(() => {
+    write_file("text", text)
+    expect run_command("count text").stdout.contains("\nWords                           3 ")
+    expect run_compare().exit_code == 0
+  })
+}
+
 // One offer for 14 words, so that only the history sets the pace.
 fn with_history(jobs: Str, scene: fn()) {
   with_tool(() => {
