@@ -5,7 +5,6 @@
 - **What is the same sentence?** Here, one with the same letters, case and punctuation. Where it's doubtful whether a sentence has ended, it goes on, so a doubt can miss a repeat but doesn't discount new text. A client's own software may find more, such as the sentence after one that ends in Ann, PDF or 120.
 - **Should only whole paragraphs be discounted?** A break that looks sure can still be false, and then part of a new sentence can be discounted. That happens after an unknown abbreviation (art. L, Hindi प्रो.), and after a name such as Yahoo!. Here sentences are matched, as the spec asks, and `--repeats` shows them. Matching whole paragraphs would miss most repeats.
 - **Is a hyphen at the end of a line inside a word?** Here it always is, which suits well-known. But Ein- und Ausgang, wrapped at its hyphen, loses a word or a space, and a typesetter's trans-lation gains a hyphen. Telling them apart takes a dictionary.
-- **Should a text with markup be refused?** Here RTF or HTML is counted as it stands, with its tags.
 - **Can offers be in different currencies?** The spec gives no exchange rates, so all are taken to be in one currency, with cents.
 
 ## Rules that must always hold

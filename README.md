@@ -39,7 +39,7 @@ To get a text's plain counts for your records, and see which sentences are taken
 It exits with 1 if a file is wrong, 2 if the command line is, and 3 if its output was lost. It changes no file.
 
 ## The text
-Save it as plain text in UTF-8. A blank line ends a paragraph, and any other line break counts as a space. A page break, with any blank lines around it, counts as one line break. If each line is a paragraph, as word processors save them, add `--paragraph-per-line`.
+Save it as plain text in UTF-8. An RTF file is refused. A blank line ends a paragraph, and any other line break counts as a space. A page break, with any blank lines around it, counts as one line break. If each line is a paragraph, as word processors save them, add `--paragraph-per-line`.
 
 Thai, Lao, Khmer and Burmese have no spaces between words. If more than half of a text's letters are in those scripts, `compare` refuses any offer that counts words, also in lines or pages of words.
 
@@ -106,4 +106,4 @@ These are proved for every input. Each says where its proof stops.
 - A client who agrees to a matching rate pays at least the fee that it matches. It's the lowest rate that comes to as much before fees are rounded.
 - A text with a word outside its repeats has something to bill by any rules, and isn't refused as having no words. Billing refuses only a figure that's too large to hold, and a ratio is refused only if it's too large or no job has its figures. That a comparison isn't refused for some other reason is only tested.
 
-The command line, reading the files, the exit codes and what `count` prints are only tested.
+The command line, reading the files, refusing RTF, the exit codes and what `count` prints are only tested.

@@ -35,20 +35,30 @@ fn bad_file(file: cli.File, message: Str) -> BadInput {
   BadInput { message: "{file.text()}: {message}" }
 }
 
-fn read_file(file: cli.File) -> Text {
-  not_text = bad_file(file, "this isn't plain text in UTF-8")
-  text = io.read_text(file.path()) catch e {
-    fail if e.reason is :not_utf8 { not_text } else { BadInput { message: e.unquoted() } }
-  }
-
-  // UTF-16 can pass for UTF-8, with a zero byte beside each letter.
-  if text.has(0) { fail not_text }
-
-  text
+fn read_bytes(file: cli.File) -> List<u8> {
+  io.read(file.path()) catch e { fail BadInput { message: e.unquoted() } }
 }
 
+fn as_text(file: cli.File, take bytes: List<u8>) -> Text {
+  not_text = bad_file(file, "this isn't plain text in UTF-8")
+
+  // UTF-16 can pass for UTF-8, with a zero byte beside each letter.
+  if bytes.has(0) { fail not_text }
+
+  bytes.into_text() else fail not_text
+}
+
+fn read_file(file: cli.File) -> Text { as_text(file, read_bytes(file)) }
+
 fn read_document(file: cli.File, paragraph_per_line: Bool) -> Document {
-  Document.read(read_file(file), if paragraph_per_line { :paragraph_per_line } else { :wrapped })
+  // This comes before decoding, since RTF needn't be in UTF-8.
+  bytes = read_bytes(file)
+  if bytes.starts_with(`{\rtf`) or bytes.starts_with("\u{feff}" + `{\rtf`) {
+    fail bad_file(file, "this is RTF, so save it as plain text")
+  }
+
+  text = as_text(file, bytes)
+  Document.read(text, if paragraph_per_line { :paragraph_per_line } else { :wrapped })
 }
 
 fn count(file: cli.File, options: CountOptions) -> Text {
