@@ -81,6 +81,15 @@ The last row that isn't blank is left out as a row of totals if two or more jobs
 
 [NOTES.md](NOTES.md) has the finer rules of counting and rounding.
 
+## Limits
+None of these gets a warning.
+- **Subtotals.** Only the last row can be a row of totals. A subtotal counts as a job, and so do the totals below it, which then aren't the sums. So do totals with a note below them, or with an average or a rounded figure. Take such rows out. A last job whose figures happen to be the sums is left out, unless you move it up.
+- **Other names for the pair column.** A column with any other heading, such as `languages`, is ignored, so its pairs are pooled. Head it `pair`.
+- **Page numbers and running heads** are counted as text. They join the sentence beside the page break, which can hide a repeat. A blank line between them and the text ends its paragraph, which can get part of a new sentence discounted. So take them out.
+- **Words in scripts without spaces.** Each Chinese or Japanese character is a word. In Thai, Lao, Khmer, Burmese and other such scripts, a run between spaces is one, though it may be a whole sentence. That's so in `count`, and in a fee by the word for a text that isn't refused. It's also so in the time, so the hourly earnings for such a text are right only if your past jobs' words were counted in the same way.
+- **Hyphens at the ends of lines** are taken to be inside their words, which suits well-known. But Ein- und Ausgang, wrapped at its hyphen, loses a word or a space, and a typesetter's trans-lation keeps its hyphen.
+- **Markup.** HTML, and any other markup but RTF, is counted as it stands, with its tags.
+
 ## What's proved, and what's tested
 These are proved for every input. Each says where its proof stops.
 
