@@ -94,7 +94,7 @@ fn read_jobs(text: Str) -> List<Job> {
   last = last_row_number(text, separator)
   while rows.next() {
     if is_blank(rows.row) { continue }
-    if rows.row_number == last and is_row_of_totals(rows, options, jobs) { break }
+    if rows.row_number == last and is_row_of_totals(rows, options, jobs) { continue }
 
     jobs.push(rows.decode<Job>(options))
   }

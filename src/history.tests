@@ -199,6 +199,11 @@ test "only a row of totals may have a 0, and any other mistake in it is refused"
   expect problem("{above}{each("3,701,0", "0,700,", "3,700,-1", "3:00,700,")}").ends_with("line 4")
 }
 
+test "a row with too many cells is refused below the totals too" {
+  expect problem("hours,source_words\n1,300\n2,400\n3,700\n,,,")
+    == "a row has a different number of cells than the header, on line 5"
+}
+
 test "sums that are too large to hold aren't mistaken for totals" {
   most = Int.max_value()
   expect read_jobs("source_words\n{most}\n{most}\n{most}\n{each(most, most - 2)}").size == 4
