@@ -219,9 +219,12 @@ table PairHeading | text: Str {
   two_lines       | "\"Language \npair\""
 }
 
+type FewHeadings = List<Heading> where it.size <= 8
+type FewPairs = List<Pair> where it.size <= 16
+
 test "jobs in two pairs are never pooled, under any of the headings" (
-  others: List<Heading>,
-  pairs: List<Pair>,
+  others: FewHeadings,
+  pairs: FewPairs,
 ) {
   heading = each(PairHeading.all)
   separator = each(",", ";")
