@@ -1,8 +1,7 @@
 # Notes
 
 ## Open questions about the spec
-- **Should a note below the totals hide them?** A row with only a note, such as "Exported in May", isn't blank. So here it's the last row, and the totals above it count as a job, with no warning. Looking past rows that have no figures would find them.
-- **Should she be told when a row is left out as totals?** A real last job whose figures happen to be the sums, such as 3,000 words in 10 hours after 1,000 in 4 and 2,000 in 6, is left out too. Here only the number of past jobs shows it.
+None.
 
 ## Rules that must always hold
 1. My text is counted by each client's own rules for spaces and hyphens.
@@ -10,10 +9,12 @@
 3. The first appearance of a sentence is never discounted, and a repeat only by as much as the client requires.
 4. Any figure that depends on a translation that I haven't written is labeled as an estimate.
 5. No offer is ranked above one that would pay me more per hour, and none is left out.
-6. If I ask for a matching rate, I don't earn less than from the offer that it matches.
+6. If a client agrees to a matching rate, I earn at least as much per hour as from the offer that it matches, though the fee may be lower.
 7. A history with a row of totals is compared on just the jobs above that row.
 8. Jobs in two language pairs are never pooled, whether the pair column is headed `pair`, `language pair` or `language_pair`.
 9. Without `--paragraph-per-line`, a page break in place of a line break inside a paragraph changes no count and no repeat.
+10. If a client agrees to the rate shown for my target, their offer then shows at least that much per hour.
+11. An offer's extra minutes and repeat time never change a count, a fee, or another offer's hourly earnings.
 
 ## Other rules
 - A word is a run between spaces, dashes or the Chinese and Japanese marks 。！？、，；and ： that has a letter or a digit. An apostrophe or a slash doesn't split it. Each Chinese or Japanese character is a word.
@@ -25,12 +26,15 @@
 - Several page breaks with only blank lines between them are one line break. A paragraph separator (U+2029) ends a paragraph, even beside a page break.
 - A sentence ends with its paragraph, or at a stop, question mark or exclamation mark before a letter that isn't lower case. It doesn't end at 、，；or ：, or after what may be an abbreviation (which includes any word of up to four letters that begins with a capital, such as Ann or PDF), an initial, an ordinal (up to three digits, or Roman), an ellipsis, or a quoted question or exclamation. Those count even at the end of a longer word, as in ex-Gov., though not in E-Mail or isn't. A no-break space after a stop also keeps it going, and so does an accent on the stop or on its space.
 - Sentences are matched, not paragraphs. Two are the same if they have the same letters, case and punctuation. The size or kind of a space, and the encoding of accents, don't make them different.
-- A repeat takes as long to translate as any other sentence, so a job takes the same time for every client.
-- A heading's case, and the spaces around it, don't matter. Nor does the kind of space in `language pair`. Two columns for one thing are refused, such as `language pair` and `language_pair` with no `pair`.
+- An offer's time is the words outside repeats, plus its `repeat_time` percent of those inside, at its pace, plus its `extra_minutes`. Words are as `count` gives them, whatever the client's rules. The time is rounded only for showing.
+- With `--pace-by-client`, an offer has its client's pace if two or more of the chosen pair's jobs are theirs and have both source words and hours. Names match as pairs do, whatever their case, the spaces around them and the encoding of accents. The usual pace, and all lengths, come from all of the pair's jobs.
+- An offer has its own time if it has its client's pace, extra minutes above 0 or a repeat time below 100, even if that comes to the usual time.
+- A heading's case, and the spaces around it, don't matter. Nor does the kind of space in `language pair`. Two columns for one thing are refused, such as `language pair` and `language_pair` with no `pair`. Two `client` columns are refused only with `--pace-by-client`.
 - A row of totals is left out before a pair is chosen or checked. It may give 0 for an empty column, though a job can't. A row with only a name, a note or a pair isn't blank, and is a job with no figures.
 - Pace and growth come from the totals of the past jobs that record both figures, so a long job weighs more. If no job has the figures that an offer needs, the comparison is refused.
 - An estimated count is the source's count by the client's rules, times the growth, rounded up. Its repeats grow in the same way.
-- The billed quantity is rounded up once, after the discount. Hourly earnings are rounded down to a cent, the time up to a minute, and a matching rate up to four places.
-- A matching rate keeps the other client's rules, discount and rounding, and holds for this text only.
-- Offers with the same fee share a place, in the order of the file.
+- The billed quantity is rounded up once, after the discount. Hourly earnings are rounded down to a cent, and the time up to a minute.
+- A matching rate, or a rate for the target, is the lowest to four places that pays as much per hour both before fees are rounded to cents and after. It keeps the client's rules, discount, rounding and time, and holds for this text only.
+- A matching rate is an estimate if either offer's count is, or either has its own time. A rate for the target always is.
+- Offers rank by fee divided by time, compared exactly, so two that show the same hourly earnings may have different places. Equal ones share a place, in the order of the file.
 - A rule in the offers file that's misspelled, or doesn't apply to its unit, is refused. So are two offers with one name, and a comparison of a text with no words outside its repeats.
