@@ -1,7 +1,8 @@
 // Turns a count into what a client is billed. A Decimal's `units` are its last place: hundredths
 // of a quantity, of a percent or of money, and ten-thousandths of a rate.
+import big { Integer }
 import ./document { Count }
-import ./offers { Offer, OfferedRate, PositiveQuantity, Quantity }
+import ./offers { Offer, OfferedRate, PositiveQuantity, Quantity, Rate }
 
 pub type Money = Decimal(2)
 
@@ -61,19 +62,29 @@ pub spec fn cents_for(rate: OfferedRate, quantity: Quantity) -> Int {
   (rate.units * quantity.units + 5_000) / 10_000
 }
 
-// Returns the rate at which a client who is billed `other` units would pay as much as `rate` does
-// for `quantity`.
-pub fn matching_rate(
-  rate: OfferedRate,
-  quantity: PositiveQuantity,
-  other: PositiveQuantity,
-) -> OfferedRate {
-  // It's the lowest rate that comes to as much, before either fee is rounded.
+// Returns the lowest rate at which `quantity` comes to at least `unrounded` ten-thousandths of a
+// cent before its fee is rounded, and to at least `cents` after.
+pub fn lowest_rate(quantity: PositiveQuantity, unrounded: Integer, cents: Integer) -> OfferedRate {
+  proved require unrounded.value() >= 1
+
   claim if succeeds {
-    (result.units - 1) * other.units < rate.units * quantity.units <= result.units * other.units
+    reaches(result.units * quantity.units, unrounded.value(), cents.value())
+      and not reaches((result.units - 1) * quantity.units, unrounded.value(), cents.value())
   }
 
-  claim fails == (rate.units * quantity.units > Int.max_value() * other.units)
+  claim fails == not reaches(Int.max_value() * quantity.units, unrounded.value(), cents.value())
 
-  rate.mul_div(quantity.units, other.units, :ceiling) else fail TooLarge {}
+  rounds_to_cents = cents.mul_int(10_000).sub_int(5_000)
+  needed = if unrounded.compare(rounds_to_cents) > 0 { unrounded } else { rounds_to_cents }
+  Rate.units(fit(divide(needed, Integer.from_int(quantity.units), :ceiling)))
 }
+
+spec fn reaches(amount: Int, unrounded: Int, cents: Int) -> Bool {
+  amount >= unrounded and (amount + 5_000) / 10_000 >= cents
+}
+
+pub fn divide(amount: Integer, divisor: Integer, rounding: Round) -> Integer {
+  amount.div_rounded(divisor, rounding) else panic("a time or a quantity is never 0")
+}
+
+pub fn fit(figure: Integer) -> Int { figure.to_int() else fail TooLarge {} }

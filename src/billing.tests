@@ -40,15 +40,15 @@ test "a fee that's too large to hold is refused" {
   expect fee(900_000_000_000_000, 1000) fails TooLarge {}
 }
 
-test "a matching rate is rounded up" {
-  expect matching_rate(0.12, 1000, 125) == 0.96
-  expect matching_rate(0.10, 100, 30) == 0.3334
-  expect matching_rate(0.0001, 0.01, 1_000_000) == 0.0001
+type Positive = Int where it >= 1
+
+fn rate_for(quantity: PositiveQuantity, unrounded: Positive, cents: Int) -> OfferedRate {
+  lowest_rate(quantity, Integer.from_int(unrounded), Integer.from_int(cents))
 }
 
-test "a client who counts the same way matches at the same rate" (
-  rate: OfferedRate,
-  quantity: PositiveQuantity,
-) {
-  expect matching_rate(rate, quantity, quantity) == rate
+test "the lowest rate is enough both before its fee is rounded and after" {
+  expect rate_for(20, 4_001_000, 400) == 0.2001  // 0.20 would do only once it's rounded.
+  expect rate_for(20, 4_001_000, 401) == 0.2003  // 0.2002 would be rounded down to 4.00.
+  expect rate_for(20, 1, 0) == 0.0001
+  expect rate_for(0.01, 1, Int.max_value()) fails TooLarge {}
 }

@@ -1,4 +1,5 @@
 // Works out what each offer would pay for one text, and ranks them.
+import big { Integer }
 import ./billing { Money }
 import ./counting
 import ./document { Count, Document }
@@ -12,6 +13,7 @@ pub data Quote {
   count: Count,
   quantity: PositiveQuantity,
   fee: Money,
+  work: Work,
   hourly: Money,
 }
 
@@ -53,8 +55,7 @@ pub fn compare(text: Document, offered: [Offer], past: History) -> Comparison {
 
   // The time is for all of the text's words, at her past jobs' pace.
   claim if succeeds {
-    result.work.source_words == text.count(counting.plain_words).total()
-      and past.has_pace(result.work.pace)
+    result.work.words == text.count(counting.plain_words) and past.has_pace(result.work.pace)
   }
 
   // Nothing about a translation passes for exact, and an exact bill covers every first appearance.
@@ -68,11 +69,11 @@ pub fn compare(text: Document, offered: [Offer], past: History) -> Comparison {
     }
   }
 
-  // No offer is above one that pays more, for the job or by the hour.
+  // No offer is above one that pays more by the hour, either exactly or as it's shown.
   claim if succeeds {
     every below in 0..result.quotes.size {
       every above in 0..below {
-        result.quotes[above].fee >= result.quotes[below].fee
+        not result.quotes[below].earns_more(result.quotes[above])
           and result.quotes[above].hourly >= result.quotes[below].hourly
       }
     }
@@ -86,20 +87,14 @@ pub fn compare(text: Document, offered: [Offer], past: History) -> Comparison {
     fail UncountableWords { client: offer.client }
   }
 
-  work = Work { source_words: words.total(), pace: past.pace() }
-  quotes = offered.map(offer => quote(text, offer, past, work))
-
-  // The work is the same whoever pays for it, so the best fee is also the best by the hour.
-  prove every one in quotes {
-    every other in quotes {
-      if one.fee >= other.fee { one.hourly >= other.hourly }
-    }
-  }
+  work = Work { words, pace: past.pace() }
+  var quotes = offered.map(offer => quote(text, offer, past, work))
 
   // Without this step, showing that no offer is lost takes a long search.
   prove identical(quotes.map(each => each.offer), offered)
 
-  Comparison { work, quotes: quotes.sorted_by(each => -each.fee.units) }
+  quotes.sort_with((one, other) => one.pays_more(other))
+  Comparison { work, quotes }
 }
 
 fn quote(text: Document, offer: Offer, past: History, work: Work) -> Quote {
@@ -110,7 +105,8 @@ fn quote(text: Document, offer: Offer, past: History, work: Work) -> Quote {
   claim if succeeds {
     result.quantity == billing.billed_quantity(result.count, offer)
       and result.fee == billing.fee(offer.rate, result.quantity)
-      and result.hourly == work.hourly(result.fee)
+      and result.work == work
+      and result.hourly == result.work.hourly(result.fee)
   }
 
   // A quote is an estimate if the client pays for the translation. Any other is of the text itself.
@@ -127,41 +123,62 @@ fn quote(text: Document, offer: Offer, past: History, work: Work) -> Quote {
   quantity = billing.billed_quantity(count, offer)
   prove quantity > 0  // A text with a word has something to bill, by any rules.
   fee = billing.fee(offer.rate, quantity)
-  Quote { offer, growth, count, quantity, fee, hourly: work.hourly(fee) }
+  Quote { offer, growth, count, quantity, fee, work, hourly: work.hourly(fee) }
 }
 
-// Offers that pay the same share a place.
+spec fn Quote.earns_more(self, other: Quote) -> Bool {
+  @work.earns_more(@fee.units, other.work, other.fee.units)
+}
+
+fn Quote.pays_more(self, other: Quote) -> Bool { @work.pays_more(@fee, other.work, other.fee) }
+
+// Offers that pay the same by the hour share a place.
 pub fn Comparison.place_of(self, ranked: Quote) -> Int {
-  1 + @quotes.count(other => other.fee > ranked.fee)
+  1 + @quotes.count(other => other.pays_more(ranked))
 }
 
-// An offer has a better place just when it pays more.
-pub proof fn places_follow_fees(compared: Comparison, one: Quote, other: Quote) {
+// An offer has a better place just when it pays more by the hour.
+pub proof fn places_follow_earnings(compared: Comparison, one: Quote, other: Quote) {
   require compared.quotes.has(one), compared.quotes.has(other)
 
-  claim (compared.place_of(one) < compared.place_of(other)) == (one.fee > other.fee)
+  claim (compared.place_of(one) < compared.place_of(other)) == one.earns_more(other)
 }
 
-// Returns the rate to ask of `other`'s client, in their unit and by their rules, to earn as much as
-// from this quote.
+// Returns the rate to ask of `other`'s client, in their unit and by their rules, to earn as much by
+// the hour as from this quote.
 pub fn Quote.match_in(self, other: Quote) -> Match {
-  // She's never worse off for asking it.
+  // It's the lowest rate at which she's no worse off, and it's refused only if it's too large.
   claim if succeeds {
-    billing.cents_for(result.rate, other.quantity) >= billing.cents_for(@offer.rate, @quantity)
+    @is_matched(other, result.rate.units) and not @is_matched(other, result.rate.units - 1)
   }
+
+  claim fails == not @is_matched(other, Int.max_value())
 
   // It's an estimate if either count is.
   claim if succeeds {
     result.is_estimate == (@is_estimate() or other.is_estimate())
   }
 
+  unrounded = Integer.from_int(@offer.rate.units).mul_int(@quantity.units)
   Match {
-    rate: billing.matching_rate(@offer.rate, @quantity, other.quantity),
+    rate: billing.lowest_rate(
+      other.quantity,
+      other.work.pay_to_match(@work, unrounded),
+      other.work.pay_to_match(@work, Integer.from_int(@fee.units)),
+    ),
     is_estimate: @is_estimate() or other.is_estimate(),
   }
 }
 
-// If the other client agrees to the matching rate, their new quote pays at least as much.
+// At `rate`, the other pays as much by the hour, both before the fees are rounded and after.
+spec fn Quote.is_matched(self, other: Quote, rate: Int) -> Bool {
+  amount = rate * other.quantity.units
+  not @work.earns_more(@offer.rate.units * @quantity.units, other.work, amount)
+    and not @work.earns_more(@fee.units, other.work, (amount + 5_000) / 10_000)
+}
+
+// If the other client agrees to the matching rate, their new quote pays at least as much by the
+// hour.
 pub proof fn matching_pays(text: Document, past: History, work: Work, one: Offer, other: Offer) {
   require text.has_new_word()
 
@@ -169,6 +186,6 @@ pub proof fn matching_pays(text: Document, past: History, work: Work, one: Offer
       and quote(text, other, past, work) returns offered
       and wanted.match_in(offered) returns asked
       and quote(text, Offer { ..other, rate: asked.rate }, past, work) returns agreed {
-    agreed.fee >= wanted.fee
+    not wanted.earns_more(agreed) and agreed.hourly >= wanted.hourly
   }
 }

@@ -85,3 +85,34 @@ test "a client who agrees to the matching rate comes first" (one: Terms, another
   raised = Offer { ..quotes[1].offer, rate: quotes[0].match_in(quotes[1]).rate }
   expect compare(text, [raised, quotes[0].offer], past()).quotes[0].offer == raised
 }
+
+// Only the rate, the quantity, the fee and the time bear on a matching rate.
+fn billed(rate: OfferedRate, quantity: PositiveQuantity, hundredths: Int = 100) -> Quote {
+  plain = compared(sample, `[{"client": "A", "rate": 1, "per": "word", "of": "source"}]`).quotes[0]
+  Quote {
+    ..plain,
+    offer: Offer { ..plain.offer, rate },
+    quantity,
+    fee: billing.fee(rate, quantity) catch _ { Money.units(Int.max_value()) },
+    work: Work { ..plain.work, pace: Ratio { source: 10, outcome: hundredths, jobs: 1 } },
+  }
+}
+
+test "a matching rate is rounded up" {
+  expect billed(0.12, 1000).match_in(billed(1, 125)).rate == 0.96
+  expect billed(0.10, 100).match_in(billed(1, 30)).rate == 0.3334
+  expect billed(0.0001, 0.01).match_in(billed(1, 1_000_000)).rate == 0.0001
+}
+
+test "a client who counts the same way matches at the same rate" (
+  rate: OfferedRate,
+  quantity: PositiveQuantity,
+) {
+  expect billed(rate, quantity).match_in(billed(1, quantity)).rate == rate
+}
+
+test "a matching rate makes up for the time, before the fees are rounded and after" {
+  expect billed(0.2, 20).match_in(billed(1, 20, hundredths: 50)).rate == 0.1
+  expect billed(0.2002, 20).match_in(billed(1, 20, hundredths: 300)).rate == 0.6006
+  expect billed(0.2003, 20).match_in(billed(1, 20, hundredths: 300)).rate == 0.6013
+}

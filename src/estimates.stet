@@ -1,4 +1,5 @@
 // Applies her history's ratios to the text in hand.
+import big { Integer }
 import ./billing { Money, TooLarge }
 import ./document { Count }
 import ./history { Ratio }
@@ -29,22 +30,42 @@ spec fn is_scaled(count: Int, ratio: Ratio, scaled: Int) -> Bool {
 }
 
 // The time that a text will take. It's kept as a fraction, so that earnings are rounded only once.
-pub data Work { source_words: Size, pace: Ratio } where source_words >= 1
+pub data Work { words: Count, pace: Ratio } where words.first >= 1
+
+// The time is exactly `ticks() / ticks_per_hour()` hours. The pace is in hundredths of an hour.
+pub spec fn Work.ticks(self) -> Int { (@words.first + @words.repeated) * @pace.outcome }
+pub spec fn Work.ticks_per_hour(self) -> Int { @pace.source * 100 }
+
+// Getting `pay` for this work is more by the hour than getting `other_pay` for the other.
+pub spec fn Work.earns_more(self, pay: Int, other: Work, other_pay: Int) -> Bool {
+  pay * @ticks_per_hour() * other.ticks() > other_pay * other.ticks_per_hour() * @ticks()
+}
+
+// Comparing two of these multiplies several figures from her files, which can outgrow an i128.
+data Fraction { numerator: Integer, denominator: Integer }
+
+fn Work.hours(self) -> Fraction {
+  claim result.numerator.value() == @ticks() and @ticks() >= 1
+  claim result.denominator.value() == @ticks_per_hour()
+
+  Fraction {
+    numerator: Integer.from_int(@words.total()).mul_int(@pace.outcome),
+    denominator: Integer.from_int(@pace.source).mul_int(100),
+  }
+}
 
 pub fn Work.minutes(self) -> Int {
-  // It's the words at her pace, rounded up to a minute.
+  // It's the time, rounded up to a minute.
   claim if succeeds {
-    (result - 1) * @pace.source * 100
-      < @source_words * @pace.outcome * 60
-      <= result * @pace.source * 100
+    (result - 1) * @ticks_per_hour() < @ticks() * 60 <= result * @ticks_per_hour()
   }
 
-  hundredths = i128(@source_words) * @pace.outcome
-  fit(hundredths.mul_div(60, i128(@pace.source) * 100, :ceiling))
+  hours = @hours()
+  billing.fit(billing.divide(hours.numerator.mul_int(60), hours.denominator, :ceiling))
 }
 
 pub fn Work.words_per_hour(self) -> Int {
-  fit(i128(@pace.source).mul_div(100, @pace.outcome, :half_up))
+  @pace.source.mul_div(100, @pace.outcome, :half_up) else fail TooLarge {}
 }
 
 pub fn Work.hourly(self, fee: Money) -> Money {
@@ -52,12 +73,36 @@ pub fn Work.hourly(self, fee: Money) -> Money {
 
   // It's the fee divided by the hours, less any part of a cent.
   claim if succeeds {
-    result.units == fee.units * @pace.source * 100 / (@source_words * @pace.outcome)
+    result.units * @ticks() <= fee.units * @ticks_per_hour() < (result.units + 1) * @ticks()
   }
 
-  per_hour =
-    i128(fee.units).mul_div(i128(@pace.source) * 100, i128(@source_words) * @pace.outcome, :floor)
-  Money.units(fit(per_hour))
+  hours = @hours()
+  cents = billing.divide(hours.denominator.mul_int(fee.units), hours.numerator, :floor)
+  Money.units(billing.fit(cents))
 }
 
-fn fit(quotient: i128?) -> Int { Int.of(quotient else fail TooLarge {}) else fail TooLarge {} }
+pub fn Work.pays_more(self, fee: Money, other: Work, other_fee: Money) -> Bool {
+  claim result == @earns_more(fee.units, other, other_fee.units)
+
+  share = @share_of(other)
+  share.denominator.mul_int(fee.units).compare(share.numerator.mul_int(other_fee.units)) > 0
+}
+
+// Returns the least pay for this work that's as much by the hour as `other_pay` is for the other.
+pub fn Work.pay_to_match(self, other: Work, other_pay: Integer) -> Integer {
+  claim every pay: Int {
+    (pay < result.value()) == other.earns_more(other_pay.value(), self, pay)
+  }
+
+  share = @share_of(other)
+  billing.divide(share.numerator.mul(other_pay), share.denominator, :ceiling)
+}
+
+// Returns this time divided by the other.
+fn Work.share_of(self, other: Work) -> Fraction {
+  (own, others) = (@hours(), other.hours())
+  Fraction {
+    numerator: own.numerator.mul(others.denominator),
+    denominator: own.denominator.mul(others.numerator),
+  }
+}

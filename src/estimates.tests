@@ -12,10 +12,24 @@ test "a text that's shorter in translation still has a length" {
 }
 
 test "earnings come from the exact time, and not the rounded one" {
-  work = Work { source_words: 101, pace: Ratio { source: 3000, outcome: 1000, jobs: 2 } }
+  work = Work {
+    words: Count { first: 90, repeated: 11 },
+    pace: Ratio { source: 3000, outcome: 1000, jobs: 2 },
+  }
+
   expect work.words_per_hour() == 300
   expect work.minutes() == 21
   expect work.hourly(10.10) == 30
+}
+
+test "pay by the hour is compared exactly, however large the figures are" {
+  most = Int.max_value()
+  words = Count { first: 1 << 56, repeated: 1 << 56 }
+  slower = Work { words, pace: Ratio { source: most - 1, outcome: most - 2, jobs: 1 } }
+  faster = Work { words, pace: Ratio { source: most, outcome: most - 2, jobs: 1 } }
+  expect faster.pays_more(Money.units(most), slower, Money.units(most))
+  expect not faster.pays_more(Money.units(most - 1), slower, Money.units(most))
+  expect not slower.pays_more(Money.units(most), faster, Money.units(most - 1))
 }
 
 test "an estimate that's too large to hold is refused" {

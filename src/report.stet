@@ -144,7 +144,7 @@ fn measure_name(measure: Measure) -> Str {
 
 fn grounds(compared: Comparison) -> Text {
   work = compared.work
-  words = work.source_words.with_noun("source word", "source words")
+  words = work.words.total().with_noun("source word", "source words")
   time = "{(work.minutes() / 60).with_commas()} h {(work.minutes() % 60).zero_pad(2)} min"
   pace = "{work.words_per_hour().with_commas()} an hour, as in {past_jobs(work.pace)}"
   var lines: List<Text> = ["Time: {labeled(time, true)} for {words}, at {pace}.\n"]
