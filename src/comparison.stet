@@ -17,8 +17,8 @@ pub data Quote {
   hourly: Money,
 }
 
-// The quotes are in order, with the best first.
-pub data Comparison { work: Work, quotes: List<Quote> }
+// The quotes are in order, with the best first. Each has the usual time unless it has its own.
+pub data Comparison { usual: Work, quotes: List<Quote> }
 
 pub data Match { rate: OfferedRate, is_estimate: Bool }
 
@@ -48,14 +48,17 @@ pub fn compare(text: Document, offered: [Offer], past: History) -> Comparison {
     is_permutation(result.quotes.map(each => each.offer), offered)
   }
 
-  // Each has the quote for its own terms, and for the same text, history and time as the others.
+  // Each has the quote for its own terms, and for the same text, history and usual time as the
+  // others.
   claim if succeeds {
-    every each in result.quotes { each == quote(text, each.offer, past, result.work) }
+    every each in result.quotes { each == quote(text, each.offer, past, result.usual) }
   }
 
-  // The time is for all of the text's words, at her past jobs' pace.
+  // The usual time is for all of the text's words, at her past jobs' pace.
   claim if succeeds {
-    result.work.words == text.count(counting.plain_words) and past.has_pace(result.work.pace)
+    result.usual.words == text.count(counting.plain_words)
+      and past.has_pace(result.usual.pace)
+      and not result.usual.is_own()
   }
 
   // Nothing about a translation passes for exact, and an exact bill covers every first appearance.
@@ -87,17 +90,17 @@ pub fn compare(text: Document, offered: [Offer], past: History) -> Comparison {
     fail UncountableWords { client: offer.client }
   }
 
-  work = Work { words, pace: past.pace() }
-  var quotes = offered.map(offer => quote(text, offer, past, work))
+  usual = Work { words, pace: past.pace() }
+  var quotes = offered.map(offer => quote(text, offer, past, usual))
 
   // Without this step, showing that no offer is lost takes a long search.
   prove identical(quotes.map(each => each.offer), offered)
 
   quotes.sort_with((one, other) => one.pays_more(other))
-  Comparison { work, quotes }
+  Comparison { usual, quotes }
 }
 
-fn quote(text: Document, offer: Offer, past: History, work: Work) -> Quote {
+fn quote(text: Document, offer: Offer, past: History, usual: Work) -> Quote {
   proved require text.has_new_word()
 
   claim if succeeds { result.offer == offer }
@@ -105,8 +108,15 @@ fn quote(text: Document, offer: Offer, past: History, work: Work) -> Quote {
   claim if succeeds {
     result.quantity == billing.billed_quantity(result.count, offer)
       and result.fee == billing.fee(offer.rate, result.quantity)
-      and result.work == work
       and result.hourly == result.work.hourly(result.fee)
+  }
+
+  // Its time is for the same words as the usual time, on its own terms.
+  claim if succeeds {
+    result.work.words == usual.words
+      and result.work.pace == usual.pace
+      and result.work.repeat_time == offer.repeat_time
+      and result.work.extra_minutes == offer.extra_minutes
   }
 
   // A quote is an estimate if the client pays for the translation. Any other is of the text itself.
@@ -123,7 +133,26 @@ fn quote(text: Document, offer: Offer, past: History, work: Work) -> Quote {
   quantity = billing.billed_quantity(count, offer)
   prove quantity > 0  // A text with a word has something to bill, by any rules.
   fee = billing.fee(offer.rate, quantity)
+  work = Work { ..usual, repeat_time: offer.repeat_time, extra_minutes: offer.extra_minutes }
   Quote { offer, growth, count, quantity, fee, work, hourly: work.hourly(fee) }
+}
+
+// Extra minutes and a repeat time change no count and no fee.
+pub proof fn time_is_not_billed(
+  text: Document,
+  past: History,
+  usual: Work,
+  one: Offer,
+  other: Offer,
+) {
+  require text.has_new_word()
+  require other
+    == Offer { ..one, repeat_time: other.repeat_time, extra_minutes: other.extra_minutes }
+
+  claim if quote(text, one, past, usual) returns first
+      and quote(text, other, past, usual) returns second {
+    (first.count, first.quantity, first.fee) == (second.count, second.quantity, second.fee)
+  }
 }
 
 spec fn Quote.earns_more(self, other: Quote) -> Bool {
@@ -154,9 +183,9 @@ pub fn Quote.match_in(self, other: Quote) -> Match {
 
   claim fails == not @is_matched(other, Int.max_value())
 
-  // It's an estimate if either count is.
+  // It's an estimate if either count is, or if either offer has its own time.
   claim if succeeds {
-    result.is_estimate == (@is_estimate() or other.is_estimate())
+    result.is_estimate == (@has_estimated_terms() or other.has_estimated_terms())
   }
 
   unrounded = Integer.from_int(@offer.rate.units).mul_int(@quantity.units)
@@ -166,8 +195,12 @@ pub fn Quote.match_in(self, other: Quote) -> Match {
       other.work.pay_to_match(@work, unrounded),
       other.work.pay_to_match(@work, Integer.from_int(@fee.units)),
     ),
-    is_estimate: @is_estimate() or other.is_estimate(),
+    is_estimate: @is_estimate() or other.is_estimate() or @work.is_own() or other.work.is_own(),
   }
+}
+
+pub spec fn Quote.has_estimated_terms(self) -> Bool {
+  @is_estimate() or @work.extra_minutes > 0 or @work.repeat_time < 100
 }
 
 // At `rate`, the other pays as much by the hour, both before the fees are rounded and after.
@@ -179,13 +212,13 @@ spec fn Quote.is_matched(self, other: Quote, rate: Int) -> Bool {
 
 // If the other client agrees to the matching rate, their new quote pays at least as much by the
 // hour.
-pub proof fn matching_pays(text: Document, past: History, work: Work, one: Offer, other: Offer) {
+pub proof fn matching_pays(text: Document, past: History, usual: Work, one: Offer, other: Offer) {
   require text.has_new_word()
 
-  claim if quote(text, one, past, work) returns wanted
-      and quote(text, other, past, work) returns offered
+  claim if quote(text, one, past, usual) returns wanted
+      and quote(text, other, past, usual) returns offered
       and wanted.match_in(offered) returns asked
-      and quote(text, Offer { ..other, rate: asked.rate }, past, work) returns agreed {
+      and quote(text, Offer { ..other, rate: asked.rate }, past, usual) returns agreed {
     not wanted.earns_more(agreed) and agreed.hourly >= wanted.hourly
   }
 }

@@ -64,6 +64,8 @@ data Terms {
   measure: counting.Measure,
   repeat_discount: offers.Discount,
   bills_whole_units: Bool,
+  repeat_time: offers.RepeatTime,
+  extra_minutes: u16,
 }
 
 fn Terms.offer(self, client: Str) -> Offer {
@@ -76,6 +78,8 @@ fn Terms.offer(self, client: Str) -> Offer {
     unit_size: Int(@unit_size) + 1,
     repeat_discount: @repeat_discount,
     round_up_to: if @bills_whole_units { 1 } else { 0.01 },
+    repeat_time: @repeat_time,
+    extra_minutes: @extra_minutes,
   }
 }
 
@@ -84,6 +88,18 @@ test "a client who agrees to the matching rate comes first" (one: Terms, another
   quotes = compare(text, [one.offer("A"), another.offer("B")], past()).quotes
   raised = Offer { ..quotes[1].offer, rate: quotes[0].match_in(quotes[1]).rate }
   expect compare(text, [raised, quotes[0].offer], past()).quotes[0].offer == raised
+}
+
+test "an offer's time changes no count, no fee and no other quote" (one: Terms, another: Terms) {
+  text = Document.read(sample, :wrapped)
+  untimed = Terms { ..one, repeat_time: 100, extra_minutes: 0 }
+  [before, after] = [untimed, one].map(terms => {
+    compare(text, [terms.offer("A"), another.offer("B")], past()).quotes
+      .sorted_by(it => it.offer.client)
+  }) else panic("there are two")
+
+  expect after[0].count == before[0].count and after[0].fee == before[0].fee
+  expect after[1] == before[1]
 }
 
 // Only the rate, the quantity, the fee and the time bear on a matching rate.

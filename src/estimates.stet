@@ -3,6 +3,7 @@ import big { Integer }
 import ./billing { Money, TooLarge }
 import ./document { Count }
 import ./history { Ratio }
+import ./offers { Minutes, RepeatTime }
 
 // Returns the likely count of the translation, whose repeats grow as the rest does.
 pub fn translated_count(source: Count, growth: Ratio) -> Count {
@@ -30,11 +31,24 @@ spec fn is_scaled(count: Int, ratio: Ratio, scaled: Int) -> Bool {
 }
 
 // The time that a text will take. It's kept as a fraction, so that earnings are rounded only once.
-pub data Work { words: Count, pace: Ratio } where words.first >= 1
+pub data Work {
+  words: Count,
+  pace: Ratio,
+  repeat_time: RepeatTime = 100,
+  extra_minutes: Minutes = 0,
+} where words.first >= 1
 
-// The time is exactly `ticks() / ticks_per_hour()` hours. The pace is in hundredths of an hour.
-pub spec fn Work.ticks(self) -> Int { (@words.first + @words.repeated) * @pace.outcome }
-pub spec fn Work.ticks_per_hour(self) -> Int { @pace.source * 100 }
+// It's an offer's own time, and not the usual one, even if the two come to the same.
+pub fn Work.is_own(self) -> Bool { @repeat_time < 100 or @extra_minutes > 0 }
+
+// The time is exactly `ticks() / ticks_per_hour()` hours. The repeat time is in hundredths of a
+// percent, and the pace in hundredths of an hour.
+pub spec fn Work.ticks(self) -> Int {
+  (@words.first * 10_000 + @words.repeated * @repeat_time.units) * @pace.outcome * 60
+    + @extra_minutes * 10_000 * @pace.source * 100
+}
+
+pub spec fn Work.ticks_per_hour(self) -> Int { 10_000 * @pace.source * 100 * 60 }
 
 // Getting `pay` for this work is more by the hour than getting `other_pay` for the other.
 pub spec fn Work.earns_more(self, pay: Int, other: Work, other_pay: Int) -> Bool {
@@ -48,9 +62,12 @@ fn Work.hours(self) -> Fraction {
   claim result.numerator.value() == @ticks() and @ticks() >= 1
   claim result.denominator.value() == @ticks_per_hour()
 
+  weighted = i128(@words.first) * 10_000 + i128(@words.repeated) * @repeat_time.units
+  translating = Integer.from_i128(weighted * 60).mul_int(@pace.outcome)
+  minute = Integer.from_i128(i128(@pace.source) * 1_000_000)
   Fraction {
-    numerator: Integer.from_int(@words.total()).mul_int(@pace.outcome),
-    denominator: Integer.from_int(@pace.source).mul_int(100),
+    numerator: translating.add(minute.mul_int(@extra_minutes)),
+    denominator: minute.mul_int(60),
   }
 }
 

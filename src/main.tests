@@ -289,6 +289,76 @@ test "a Thai text is refused for a client who counts words, and for no other" wi
   })
 }
 
+// Twenty words, of which five are a repeat.
+const short_text = "Close the lid firmly now. Press the red switch twice. "
+  + "Wait until the light fades. Close the lid firmly now.\n"
+
+// Each offer is by the word, and is given by its client and its other fields.
+fn with_offers(offered: [(Str, Str)], scene: fn()) {
+  entries = offered.map(((client, fields)) => {
+    "\{\"client\": \"{client}\", \"per\": \"word\", {fields}}"
+  })
+
+  with_tool(() => {
+    write_file("text", short_text)
+    write_file("offers", "[{entries.join(",")}]")
+    write_file("jobs", "hours,source_words\n10,1000\n")
+    scene()
+  })
+}
+
+test "offers that pay the same by the hour share a place, whatever their fees" with scenarios {
+  offered = [
+    ("Alder", `"rate": 0.2, "of": "source", "repeat_time": 0, "repeat_discount": 100`),
+    ("Birke", `"rate": 0.25, "of": "source", "extra_minutes": 3`),
+    ("Cedro", `"rate": 0.2, "of": "source"`),
+    ("Dahl", `"rate": 0.3, "of": "source", "extra_minutes": 12`),
+  ]
+  with_offers(offered, () => {
+    expect run_compare() == printed("""
+      Offers by estimated earnings per working hour
+      #  Client    Per hour   Fee  Billed  Unit         Rate
+      1  Alder   est. 20.00  3.00   15.00  source word  0.20
+      1  Birke   est. 20.00  5.00   20.00  source word  0.25
+      1  Cedro   est. 20.00  4.00   20.00  source word  0.20
+      4  Dahl    est. 15.00  6.00   20.00  source word  0.30
+
+      Rates that would earn the same
+                 Alder, per   Birke, per   Cedro, per    Dahl, per
+      To match  source word  source word  source word  source word
+      Alder               -    est. 0.25    est. 0.20    est. 0.40
+      Birke       est. 0.20            -    est. 0.20    est. 0.40
+      Cedro       est. 0.20    est. 0.25            -    est. 0.40
+      Dahl        est. 0.15  est. 0.1875    est. 0.15            -
+
+      Counts by each client's rules
+      Client  Counted  In all  In repeats  Discount  Per unit
+      Alder   words        20           5      100%         1
+      Birke   words        20           5        0%         1
+      Cedro   words        20           5        0%         1
+      Dahl    words        20           5        0%         1
+
+      What the estimates (est.) rest on
+      Time: est. 0 h 12 min for 20 source words, at 100 an hour, as in 1 past job.
+      Time for Alder: est. 0 h 09 min, at 100 an hour, as in 1 past job, with repeats at 0%.
+      Time for Birke: est. 0 h 15 min, at 100 an hour, as in 1 past job, including 3 min extra.
+      Time for Dahl: est. 0 h 24 min, at 100 an hour, as in 1 past job, including 12 min extra.
+      """)
+  })
+}
+
+test "a time that's out of range is refused, and so is one that's too large" with scenarios {
+  (field, message) = each(
+    (`"repeat_time": 120`, "repeat_time"),
+    (`"extra_minutes": -1`, "extra_minutes"),
+    (`"extra_minutes": 9223372036854775807`, "a figure is too large"),
+  )
+  with_offers([("Alder", `"rate": 0.2, "of": "source", ` + field)], () => {
+    result = run_compare()
+    expect result.exit_code == 1 and result.stdout == "" and result.stderr.contains(message)
+  })
+}
+
 // The rest of this file checks `compare` against a model that shares no code with it.
 const model_text =
   "Shut the off-site lid.\n\nNow sign the hand-made day-book.\n\nShut the off-site lid."
@@ -318,6 +388,7 @@ table rules_name(rules: Rules) -> Str {
 }
 
 type Percentage = Int where 0 <= it <= 100
+type Hundredths = Int where 0 <= it <= 10_000
 type Positive = Int where 1 <= it <= 100_000
 
 data Terms {
@@ -326,7 +397,9 @@ data Terms {
   rate: Positive = 1_250,  // in ten-thousandths
   discount: Percentage = 30,
   page_size: Positive? = none,
-  step: Positive = 1,  // in hundredths
+  step: Positive = 1,               // in hundredths
+  repeat_time: Hundredths? = none,  // of a percent
+  extra_minutes: u16? = none,
 }
 
 data Bid { client: Text, terms: Terms }
@@ -367,7 +440,41 @@ fn Terms.billed(self) -> Int {
   (@total() * 100 - @repeated() * @discount).ceil_div((@page_size else 1) * @step) * @step
 }
 
-fn Terms.fee(self) -> Int { (@rate * @billed() + 5_000) / 10_000 }
+fn Terms.fee_at(self, rate: Int) -> Int { (rate * @billed() + 5_000) / 10_000 }
+fn Terms.fee(self) -> Int { @fee_at(@rate) }
+
+// The model's times are whole numbers of these. At 260 words an hour, a word takes 30,000.
+const ticks_a_minute = 130_000
+const ticks_an_hour = 60 * ticks_a_minute
+
+fn Terms.ticks(self) -> Int {
+  word = ticks_an_hour / 260
+  9 * word
+    + 4 * word * (@repeat_time else 10_000) / 10_000
+    + (@extra_minutes else 0) * ticks_a_minute
+}
+
+fn Terms.has_own_time(self) -> Bool {
+  (@extra_minutes else 0) > 0 or (@repeat_time else 10_000) < 10_000
+}
+
+fn Terms.pays_more(self, other: Terms) -> Bool {
+  i128(@fee()) * other.ticks() > i128(other.fee()) * @ticks()
+}
+
+// Searches for the lowest rate that pays as much by the hour as `amount` does in `ticks` before its
+// fee is rounded, and as `fee` does after.
+fn Terms.lowest_rate(self, amount: Int, fee: Int, ticks: Int) -> Int {
+  var too_low = 0, enough = Int.max_value() / 2 / @billed()
+  while enough - too_low > 1 {
+    rate = (too_low + enough) / 2
+    is_enough = i128(rate) * @billed() * ticks >= i128(amount) * @ticks()
+      and i128(@fee_at(rate)) * ticks >= i128(fee) * @ticks()
+    if is_enough { enough = rate } else { too_low = rate }
+  }
+
+  enough
+}
 
 fn Bid.entry(self) -> Text {
   terms = @terms
@@ -379,6 +486,8 @@ fn Bid.entry(self) -> Text {
   ]
   if terms.rules.spaces != "" { fields.push("\"spaces\": \"{terms.rules.spaces}\"") }
   if terms.page_size is some(size) { fields.push("\"{terms.counted()}s\": {size}") }
+  if terms.repeat_time is some(share) { fields.push("\"repeat_time\": {share}e-2") }
+  if terms.extra_minutes is some(extra) { fields.push("\"extra_minutes\": {extra}") }
 
   "\{{fields.join(", ")}}"
 }
@@ -388,11 +497,11 @@ fn ranking_cells(ranked: [Bid]) -> List<Text> {
   var place = 1
   for at, bid in ranked {
     terms = bid.terms
-    if at > 0 and terms.fee() < ranked[at - 1].terms.fee() { place = at + 1 }
+    if at > 0 and ranked[at - 1].terms.pays_more(terms) { place = at + 1 }
     cells.append([
       "{place}",
       bid.client,
-      est(decimal(terms.fee() * 20, 2), true),
+      est(decimal(terms.fee() * ticks_an_hour / terms.ticks(), 2), true),
       est(decimal(terms.fee(), 2), terms.is_translation),
       est(decimal(terms.billed(), 2), terms.is_translation),
       terms.unit(),
@@ -409,9 +518,10 @@ fn matching_cells(ranked: [Bid]) -> List<Text> {
   cells.append(ranked.map(bid => bid.terms.unit()))
   for bid in ranked {
     cells.push(bid.client)
+    terms = bid.terms
     for other in ranked {
-      rate = (bid.terms.rate * bid.terms.billed()).ceil_div(other.terms.billed())
-      is_estimate = bid.terms.is_translation or other.terms.is_translation
+      rate = other.terms.lowest_rate(terms.rate * terms.billed(), terms.fee(), terms.ticks())
+      is_estimate = [terms, other.terms].any(it => it.is_translation or it.has_own_time())
       cells.push(if other == bid { "-" } else { est(shown_rate(rate), is_estimate) })
     }
   }
@@ -436,10 +546,27 @@ fn count_cells(ranked: [Bid]) -> List<Text> {
   cells
 }
 
+fn Bid.time_line(self) -> Text {
+  minutes = @terms.ticks().ceil_div(ticks_a_minute)
+  var line =
+    "Time for {@client}: est. {(minutes / 60).with_commas()} h {(minutes % 60).zero_pad(2)} min"
+  line.add(", at 260 an hour, as in 1 past job")
+  if @terms.repeat_time is some(share) and share < 10_000 {
+    line.add(", with repeats at {F64(share) / 100.0}%")
+  }
+
+  if @terms.extra_minutes is some(extra) and extra > 0 {
+    line.add(", including {Int(extra).with_commas()} min extra")
+  }
+
+  "{line}."
+}
+
 fn ground_lines(ranked: [Bid]) -> List<Text> {
   var lines: List<Text> = [
     "Time: est. 0 h 03 min for 13 source words, at 260 an hour, as in 1 past job.",
   ]
+  lines.append(ranked.filter(bid => bid.terms.has_own_time()).map(bid => bid.time_line()))
   for bid in ranked.filter(bid => bid.terms.is_translation) {
     rules = bid.terms.rules
     (name, _) = rules_name(rules).cut(',')
@@ -457,7 +584,7 @@ fn expect_model(offered: [Terms]) {
   result = run_compare()
   expect result.exit_code == 0 and result.stderr == ""
 
-  ranked = bids.sorted_by(bid => -bid.terms.fee())
+  ranked = bids.sorted_by(bid => bids.count(other => other.terms.pays_more(bid.terms)))
   var cells: List<Text> = ["Offers by estimated earnings per working hour"]
   cells.append(ranking_cells(ranked))
   cells.push("Rates that would earn the same")
@@ -474,6 +601,19 @@ test "every figure and label is the model's, for each pair of rules and sides" w
     for rules in Rules.all {
       for is_translation in [false, true] { expect_model([one, Terms { rules, is_translation }]) }
     }
+  })
+}
+
+test "every figure and label is the model's, for each kind of time" with scenarios {
+  repeat_time = each<Hundredths?>(none, 0, 1_250, 9_999, 10_000)
+  extra_minutes = each<u16?>(none, 0, 1, 1_000)
+  usual = Terms { rules: :split, is_translation: false }
+  with_tool(() => {
+    expect_model([
+      usual,
+      Terms { ..usual, repeat_time, extra_minutes },
+      Terms { ..usual, rules: :full },
+    ])
   })
 }
 

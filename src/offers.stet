@@ -10,6 +10,8 @@ pub type Percent = Decimal(2)
 pub type OfferedRate = Rate where it > 0
 pub type PositiveQuantity = Quantity where it > 0
 pub type Discount = Percent where 0 <= it <= 100
+pub type RepeatTime = Percent where 0 <= it <= 100
+pub type Minutes = Int where it >= 0
 pub type UnitSize = Int where it >= 1
 
 pub type Unit = word | character | line | page
@@ -29,6 +31,8 @@ pub data Offer {
   unit_size: UnitSize,  // how many of `measure`'s words or characters make one unit
   repeat_discount: Discount,
   round_up_to: PositiveQuantity,
+  repeat_time: RepeatTime = 100,  // of the usual time for its words
+  extra_minutes: Minutes = 0,
 }
 
 pub type BadOffers { pub message: Text }
@@ -47,6 +51,8 @@ data Entry {
   hyphens: HyphenRule?,
   repeat_discount: Discount = 0,
   round_up_to: PositiveQuantity = 0.01,
+  repeat_time: RepeatTime = 100,
+  extra_minutes: Minutes = 0,
 }
 
 type SpaceRule = counted | ignored
@@ -79,6 +85,7 @@ pub fn read(text: Str) -> List<Offer> {
 spec fn Entry.says(self, offer: Offer) -> Bool {
   (offer.client, offer.rate, offer.unit, offer.side) == (@client, @rate, @per, @of)
     and (offer.repeat_discount, offer.round_up_to) == (@repeat_discount, @round_up_to)
+    and (offer.repeat_time, offer.extra_minutes) == (@repeat_time, @extra_minutes)
     and offer.unit_size == (@characters else @words else if @per == :line { 55 } else { 1 })
     and (if @per is :word | :character { @characters is none and @words is none })
     and (if @per == :page { @characters is not none or @words is not none })
@@ -114,6 +121,8 @@ fn Entry.to_offer(self) -> Offer {
     measure: if is_in_words { :words(@word_rules()) } else { :characters(@character_rules()) },
     repeat_discount: @repeat_discount,
     round_up_to: @round_up_to,
+    repeat_time: @repeat_time,
+    extra_minutes: @extra_minutes,
   }
 }
 

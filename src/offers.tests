@@ -22,6 +22,8 @@ test "a line is 55 characters with spaces and hyphens, unless the client says ot
     unit_size: 55,
     repeat_discount: 0,
     round_up_to: 0.01,
+    repeat_time: 100,
+    extra_minutes: 0,
   }
 
   expect offer(`"per": "line", "characters": 50`).unit_size == 50
@@ -39,6 +41,9 @@ test "each rule is read" {
   page = offer(`"per": "page", "words": 250, "repeat_discount": 66.67, "round_up_to": 0.5`)
   expect page.measure == counting.plain_words and page.unit_size == 250
   expect page.repeat_discount == 66.67 and page.round_up_to == 0.5
+
+  timed = offer(`"per": "word", "repeat_time": 12.25, "extra_minutes": 20`)
+  expect timed.repeat_time == 12.25 and timed.extra_minutes == 20
 }
 
 test "a rule that makes no sense for the unit is refused" {
@@ -67,6 +72,13 @@ test "a value that's out of range is refused by its name" {
     ("repeat_discount", "100.01"),
     ("repeat_discount", "-1"),
     ("round_up_to", "0"),
+    ("repeat_time", "120"),
+    ("repeat_time", "100.01"),
+    ("repeat_time", "-0.01"),
+    ("repeat_time", "12.345"),
+    ("extra_minutes", "-1"),
+    ("extra_minutes", "1.5"),
+    ("extra_minutes", `"soon"`),
   )
   expect problem_with(`"per": "line", ` + "\"{name}\": {value}").contains("[0].{name}")
 }

@@ -3,8 +3,9 @@ import unicode
 import ./comparison { Comparison, Quote }
 import ./counting { Measure }
 import ./document { Count, Document }
+import ./estimates { Work }
 import ./history { Ratio }
-import ./offers { Offer, Rate }
+import ./offers { Offer, Percent, Rate }
 
 pub fn plain_counts(text: Document) -> Text {
   rows: List<List<Text>> = [
@@ -92,7 +93,11 @@ fn matching_rates(quotes: [Quote]) -> Text {
 
 fn matching_cell(quote: Quote, other: Quote) -> Text {
   claim if succeeds {
-    shows(result, rate_text(quote.match_in(other).rate), quote.is_estimate() or other.is_estimate())
+    shows(
+      result,
+      rate_text(quote.match_in(other).rate),
+      quote.has_estimated_terms() or other.has_estimated_terms(),
+    )
   }
 
   found = quote.match_in(other)
@@ -103,6 +108,8 @@ fn unit_name(offer: Offer) -> Text { "{offer.side.adjective} {offer.unit.name}" 
 
 // A rate shows its cents, and its other two places only if it needs them.
 fn rate_text(rate: Rate) -> Text { rate.text().with_commas().trim_suffix("00") }
+
+fn percent_text(percent: Percent) -> Text { "{percent.text().without_trailing_zeros()}%" }
 
 fn client_counts(quotes: [Quote]) -> Text {
   header: List<Text> = ["Client", "Counted", "In all", "In repeats", "Discount", "Per unit"]
@@ -120,7 +127,7 @@ fn client_count_row(quote: Quote) -> List<Text> {
     rules_text(quote.offer.measure),
     labeled(quote.count.total().with_commas(), quote.is_estimate()),
     labeled(quote.count.repeated.with_commas(), quote.is_estimate()),
-    "{quote.offer.repeat_discount.text().without_trailing_zeros()}%",
+    percent_text(quote.offer.repeat_discount),
     quote.offer.unit_size.with_commas(),
   ]
 }
@@ -143,11 +150,15 @@ fn measure_name(measure: Measure) -> Str {
 }
 
 fn grounds(compared: Comparison) -> Text {
-  work = compared.work
-  words = work.words.total().with_noun("source word", "source words")
-  time = "{(work.minutes() / 60).with_commas()} h {(work.minutes() % 60).zero_pad(2)} min"
-  pace = "{work.words_per_hour().with_commas()} an hour, as in {past_jobs(work.pace)}"
-  var lines: List<Text> = ["Time: {labeled(time, true)} for {words}, at {pace}.\n"]
+  usual = compared.usual
+  words = usual.words.total().with_noun("source word", "source words")
+  var lines: List<Text> = ["Time: {time_text(usual)} for {words}, {pace_text(usual)}.\n"]
+
+  for quote in compared.quotes {
+    if quote.work.is_own() {
+      lines.push("Time for {quote.offer.client}: {own_time(quote.work)}.\n")
+    }
+  }
 
   for quote in compared.quotes {
     growth = quote.growth else continue
@@ -157,6 +168,28 @@ fn grounds(compared: Comparison) -> Text {
   }
 
   lines.join("")
+}
+
+fn own_time(work: Work) -> Text {
+  var parts: List<Text> = [time_text(work), pace_text(work)]
+  if work.repeat_time < 100 {
+    parts.push("with repeats at {percent_text(work.repeat_time)}")
+  }
+
+  if work.extra_minutes > 0 {
+    parts.push("including {work.extra_minutes.with_commas()} min extra")
+  }
+
+  parts.join(", ")
+}
+
+fn time_text(work: Work) -> Text {
+  minutes = work.minutes()
+  labeled("{(minutes / 60).with_commas()} h {(minutes % 60).zero_pad(2)} min", true)
+}
+
+fn pace_text(work: Work) -> Text {
+  "at {work.words_per_hour().with_commas()} an hour, as in {past_jobs(work.pace)}"
 }
 
 fn past_jobs(ratio: Ratio) -> Text { ratio.jobs.with_noun("past job", "past jobs") }
