@@ -114,9 +114,17 @@ fn quote(text: Document, offer: Offer, past: History, usual: Work) -> Quote {
   // Its time is for the same words as the usual time, on its own terms.
   claim if succeeds {
     result.work.words == usual.words
-      and result.work.pace == usual.pace
       and result.work.repeat_time == offer.repeat_time
       and result.work.extra_minutes == offer.extra_minutes
+  }
+
+  // It has its client's pace if her history gives one, and otherwise the usual pace.
+  claim if succeeds and result.work.is_clients_pace {
+    past.has_pace_for(offer.client, result.work.pace)
+  }
+
+  claim if succeeds and not result.work.is_clients_pace {
+    past.has_pace_for(offer.client, none) and result.work.pace == usual.pace
   }
 
   // A quote is an estimate if the client pays for the translation. Any other is of the text itself.
@@ -133,7 +141,16 @@ fn quote(text: Document, offer: Offer, past: History, usual: Work) -> Quote {
   quantity = billing.billed_quantity(count, offer)
   prove quantity > 0  // A text with a word has something to bill, by any rules.
   fee = billing.fee(offer.rate, quantity)
-  work = Work { ..usual, repeat_time: offer.repeat_time, extra_minutes: offer.extra_minutes }
+
+  clients_pace = past.pace_for(offer.client)
+  work = Work {
+    words: usual.words,
+    pace: clients_pace else usual.pace,
+    is_clients_pace: clients_pace is not none,
+    repeat_time: offer.repeat_time,
+    extra_minutes: offer.extra_minutes,
+  }
+
   Quote { offer, growth, count, quantity, fee, work, hourly: work.hourly(fee) }
 }
 
@@ -200,7 +217,7 @@ pub fn Quote.match_in(self, other: Quote) -> Match {
 }
 
 pub spec fn Quote.has_estimated_terms(self) -> Bool {
-  @is_estimate() or @work.extra_minutes > 0 or @work.repeat_time < 100
+  @is_estimate() or @work.is_clients_pace or @work.extra_minutes > 0 or @work.repeat_time < 100
 }
 
 // At `rate`, the other pays as much by the hour, both before the fees are rounded and after.

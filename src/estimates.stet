@@ -34,12 +34,13 @@ spec fn is_scaled(count: Int, ratio: Ratio, scaled: Int) -> Bool {
 pub data Work {
   words: Count,
   pace: Ratio,
+  is_clients_pace: Bool = false,
   repeat_time: RepeatTime = 100,
   extra_minutes: Minutes = 0,
 } where words.first >= 1
 
 // It's an offer's own time, and not the usual one, even if the two come to the same.
-pub fn Work.is_own(self) -> Bool { @repeat_time < 100 or @extra_minutes > 0 }
+pub fn Work.is_own(self) -> Bool { @is_clients_pace or @repeat_time < 100 or @extra_minutes > 0 }
 
 // The time is exactly `ticks() / ticks_per_hour()` hours. The repeat time is in hundredths of a
 // percent, and the pace in hundredths of an hour.

@@ -11,6 +11,7 @@ type Length = Int where it >= 1
 // A blank cell is something that she didn't record.
 data Job {
   pair: Text?,
+  client: Text? = none,
   hours: HoursWorked?,
   source_words: Length?,
   translated_words: Length?,
@@ -44,17 +45,18 @@ pub data Ratio { source: Length, outcome: Length, jobs: Size }
 
 pub type BadHistory { pub message: Text }
 
-// With no `pair`, all the jobs have to be in the same one.
-pub fn History.read(text: Str, pair: Str?) -> History {
+// With no `pair`, all the jobs have to be in the same one. Without `reads_clients`, no job has a
+// client, and that column is ignored like any other.
+pub fn History.read(text: Str, pair: Str?, reads_clients: Bool = false) -> History {
   // It has all the jobs in the pair that she asked for, and never mixes two pairs.
-  claim if succeeds and read_jobs(text) returns all {
+  claim if succeeds and read_jobs(text, reads_clients) returns all {
     match pair {
       some(wanted) => result.jobs == all.filter(job => job.is_in(wanted))
       none => result.jobs == all and every job in all { job.is_in(all[0].pair else "") }
     }
   }
 
-  jobs = read_jobs(text) catch e { fail BadHistory { message: "{e}" } }
+  jobs = read_jobs(text, reads_clients) catch e { fail BadHistory { message: "{e}" } }
   if jobs.is_empty() { fail BadHistory { message: "there are no past jobs" } }
 
   pairs = Set.of(jobs.map(job => job.pair_key())).keys()
@@ -79,11 +81,18 @@ spec fn Job.is_in(self, pair: Str) -> Bool {
   unicode.name_key(@pair else "") == unicode.name_key(pair)
 }
 
-fn read_jobs(text: Str) -> List<Job> {
-  columns = csv.column_names<Job>()
+data NoClientColumn {}
+
+NoClientColumn is Shown {
+  fn text(self) -> LogLine { "--pace-by-client needs a column headed client" }
+}
+
+fn read_jobs(text: Str, reads_clients: Bool = false) -> List<Job> {
+  known = csv.column_names<Job>()
+  columns = known.filter(name => reads_clients or name != "client")
   separator = separator_of(text, columns)
   options = csv.RecordOptions {
-    allow_missing: columns.map(name => name[..]),
+    allow_missing: known.map(name => name[..]),
     trim_cells: true,
     decimal_mark: if separator == ';' { :comma } else { :point },
   }
@@ -91,6 +100,8 @@ fn read_jobs(text: Str) -> List<Job> {
   numbered = number_other_headings(text, separator, columns)
   var rows = csv.named_reader(numbered, separator), jobs = List<Job>()
   rows.rename_columns(heading => column_of(heading))
+  if reads_clients and not rows.names.has("client") { fail NoClientColumn {} }
+
   last = last_row_number(text, separator)
   while rows.next() {
     if is_blank(rows.row) { continue }
@@ -185,6 +196,20 @@ pub fn History.pace(self) -> Ratio {
   pool(@jobs.map(job => (job.source_words, job.hours?.units)), "source_words and hours")
 }
 
+// Returns her pace on this client's jobs, if two or more of them have both figures.
+pub fn History.pace_for(self, client: Str) -> Ratio? {
+  claim if succeeds { @has_pace_for(client, result) }
+
+  // It's never refused where her usual pace isn't.
+  claim if can_pool(@jobs.map(job => job.words_and_time())) { succeeds }
+
+  key = unicode.name_key(client)
+  theirs = @jobs.filter(job => job.client is some(name) and unicode.name_key(name) == key)
+  if theirs.count(job => job.source_words is not none and job.hours is not none) < 2 { return none }
+
+  History { jobs: theirs }.pace()
+}
+
 // Compares sources with their translations. Words and characters each have their own ratio, since
 // a German translation, say, has fewer words than its English source but more characters.
 pub fn History.growth(self, measure: Measure) -> Ratio {
@@ -229,6 +254,18 @@ fn pool(figures: [(Length?, Length?)], columns: Str) -> Ratio {
 
 pub spec fn History.has_pace(self, ratio: Ratio) -> Bool {
   is_total_of(@jobs.map(job => job.words_and_time()), ratio)
+}
+
+pub spec fn History.has_pace_for(self, client: Str, pace: Ratio?) -> Bool {
+  figures = @jobs.filter(job => job.is_for(client)).map(job => job.words_and_time())
+  match pace {
+    some(ratio) => ratio.jobs >= 2 and is_total_of(figures, ratio)
+    none => figures.count(figure => figure is (some(_), some(_))) < 2
+  }
+}
+
+spec fn Job.is_for(self, client: Str) -> Bool {
+  @client is some(name) and unicode.name_key(name) == unicode.name_key(client)
 }
 
 pub spec fn History.has_growth(self, measure: Measure, ratio: Ratio) -> Bool {

@@ -57,6 +57,7 @@ table Heading | text: Str {
   capital     | "Note"
   blank       | ""
   numbered    | "1 note"
+  client      | "Client"
   near_miss   | "hours billed"
   quoted      | "\"client, \"\"name\"\"\""
   two_lines   | "\"due\ndate\""
@@ -251,4 +252,42 @@ test "a language pair column is ignored beside a pair column, and refused beside
   expect read_jobs("{other},Pair,{other},hours\nen-fr,en-de,en-it,1") == plain
   expect problem("language_pair,{other},hours\nen-de,en-fr,1")
     == "two columns have the same name, on line 1"
+}
+
+test "a client's pace is of their jobs that have both figures, if there are two" {
+  text = """
+    hours, CLIENT ,source_words
+    1,Élan,100
+    3,e\u{301}LAN\u{a0},900
+    5,Élan,
+    2,Elan,700
+    ,Elan,800
+    1,,300
+    1,,400
+    """
+  history = History.read(text, none, reads_clients: true)
+  expect history.pace_for(" élan") == Ratio { source: 1000, outcome: 400, jobs: 2 }
+  expect history.pace_for(each("Elan", "Birke")) is none
+  expect history.pace() == Ratio { source: 2400, outcome: 800, jobs: 5 }
+  expect History.read(text, none).pace_for("Élan") is none
+}
+
+test "a row of totals isn't a client's job, even with their name" {
+  text = "client;hours;source_words\nAlder;1,5;100\nBirke;2;300\nAlder;3,5;400"
+  expect History.read(text, none, reads_clients: true).pace_for("Alder") is none
+}
+
+test "the client column has to be there once if it's read, though it may be blank" {
+  expect History.read("client,hours\n,1", none, reads_clients: true) succeeds
+  expect History.read(
+    "{each("clients", "client name")},hours\nA,1",
+    none,
+    reads_clients: true,
+  ) fails BadHistory { message: "--pace-by-client needs a column headed client" }
+
+  twice = "client,Client,hours\nA,B,1"
+  expect read_jobs(twice) == read_jobs("hours\n1")
+  expect History.read(twice, none, reads_clients: true) fails BadHistory {
+    message: "two columns have the same name, on line 1",
+  }
 }

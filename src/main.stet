@@ -23,6 +23,7 @@ data CompareOptions {
   offers: cli.File,          // each client's rate and counting rules, in JSON
   history: cli.File,         // your past jobs, in CSV
   pair: Text?,               // use only the past jobs in this language pair
+  pace_by_client: Bool,      // time each offer by your past jobs for its client, given two or more
   paragraph_per_line: Bool,  // end a paragraph at every line break, and not only at a blank line
 }
 
@@ -74,7 +75,7 @@ fn compare(file: cli.File, options: CompareOptions) -> Text {
 
   {
     offered = offers.read(offers_text)
-    past = History.read(history_text, options.pair)
+    past = History.read(history_text, options.pair, options.pace_by_client)
     report.comparison_of(comparison.compare(text, offered, past))
   } catch e {
     fail match e {

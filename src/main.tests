@@ -359,6 +359,88 @@ test "a time that's out of range is refused, and so is one that's too large" wit
   })
 }
 
+const jobs_by_client = """
+  Client,pair,hours,source_words,translated_words
+  Alder,en-de,10,1000,1200
+  ALDER ,en-de,30,1000,
+  Alder,en-fr,1,5000,5000
+  Birke,en-de,5,2000,2100
+  Birke,en-de,,3000,3300
+  ,en-de,5,1000,
+  Total,,51,13000,11600
+  """
+
+test "--pace-by-client gives a client with two timed jobs in the pair their own pace"
+    with scenarios {
+  offered = [
+    ("Alder", `"rate": 0.3, "of": "translation", "repeat_time": 20, "extra_minutes": 6`),
+    ("Birke", `"rate": 0.2, "of": "source"`),
+    ("Cedro", `"rate": 0.18, "of": "source"`),
+  ]
+  with_offers(offered, () => {
+    expect run_compare("--pace-by-client")
+      == refused("jobs: --pace-by-client needs a column headed client")
+
+    write_file("jobs", jobs_by_client)
+    expect run_compare("--pair en-de --pace-by-client") == printed("""
+      Offers by estimated earnings per working hour
+      #  Client    Per hour        Fee      Billed  Unit             Rate
+      1  Birke   est. 20.00       4.00       20.00  source word      0.20
+      2  Cedro   est. 18.00       3.60       20.00  source word      0.18
+      3  Alder   est. 15.71  est. 6.60  est. 22.00  translated word  0.30
+
+      Rates that would earn the same
+                 Birke, per   Cedro, per       Alder, per
+      To match  source word  source word  translated word
+      Birke               -         0.20      est. 0.3819
+      Cedro            0.18            -      est. 0.3437
+      Alder     est. 0.1573  est. 0.1573                -
+
+      Counts by each client's rules
+      Client  Counted   In all  In repeats  Discount  Per unit
+      Birke   words         20           5        0%         1
+      Cedro   words         20           5        0%         1
+      Alder   words    est. 22      est. 5        0%         1
+
+      What the estimates (est.) rest on
+      Time: est. 0 h 12 min for 20 source words, at 100 an hour, as in 4 past jobs.
+      Time for Alder: est. 0 h 26 min, at 50 an hour, as in 2 past jobs for them, with repeats at 20%, including 6 min extra.
+      Length: 110.0% of the source's words, as in 3 past jobs.
+      """)
+  })
+}
+
+test "without the option, and with the defaults written out, no offer has its own time"
+    with scenarios {
+  offered = [
+    ("Alder", `"rate": 0.3, "of": "source", "extra_minutes": 0, "repeat_time": 100`),
+    ("Birke", `"rate": 0.2, "of": "source"`),
+  ]
+  with_offers(offered, () => {
+    write_file("jobs", jobs_by_client)
+    expect run_compare("--pair en-de") == printed("""
+      Offers by estimated earnings per working hour
+      #  Client    Per hour   Fee  Billed  Unit         Rate
+      1  Alder   est. 30.00  6.00   20.00  source word  0.30
+      2  Birke   est. 20.00  4.00   20.00  source word  0.20
+
+      Rates that would earn the same
+                 Alder, per   Birke, per
+      To match  source word  source word
+      Alder               -         0.30
+      Birke            0.20            -
+
+      Counts by each client's rules
+      Client  Counted  In all  In repeats  Discount  Per unit
+      Alder   words        20           5        0%         1
+      Birke   words        20           5        0%         1
+
+      What the estimates (est.) rest on
+      Time: est. 0 h 12 min for 20 source words, at 100 an hour, as in 4 past jobs.
+      """)
+  })
+}
+
 // The rest of this file checks `compare` against a model that shares no code with it.
 const model_text =
   "Shut the off-site lid.\n\nNow sign the hand-made day-book.\n\nShut the off-site lid."
@@ -387,6 +469,15 @@ table rules_name(rules: Rules) -> Str {
   :bare       => "characters without spaces, no hyphens"
 }
 
+// A client's past jobs, as hours and words. With one for nobody, they keep the usual pace at 260.
+table Past | theirs: List<Text>          | nobodys: Str | timed: Int | pace: Int? {
+  nothing  | []                          | ","          | 0          | none
+  one      | ["10,1300", ",900", "7,"]   | "5,2600"     | 2          | none
+  slow     | ["1,1000", "9,300", ",900"] | "5,2600"     | 3          | 130
+  usual    | ["1,500", "1,20"]           | ","          | 2          | 260
+  fast     | ["2.5,600", "2.5,2000"]     | "10,1300"    | 3          | 520
+}
+
 type Percentage = Int where 0 <= it <= 100
 type Hundredths = Int where 0 <= it <= 10_000
 type Positive = Int where 1 <= it <= 100_000
@@ -400,6 +491,7 @@ data Terms {
   step: Positive = 1,               // in hundredths
   repeat_time: Hundredths? = none,  // of a percent
   extra_minutes: u16? = none,
+  past: Past = :nothing,
 }
 
 data Bid { client: Text, terms: Terms }
@@ -448,14 +540,14 @@ const ticks_a_minute = 130_000
 const ticks_an_hour = 60 * ticks_a_minute
 
 fn Terms.ticks(self) -> Int {
-  word = ticks_an_hour / 260
+  word = ticks_an_hour / (@past.pace else 260)
   9 * word
     + 4 * word * (@repeat_time else 10_000) / 10_000
     + (@extra_minutes else 0) * ticks_a_minute
 }
 
 fn Terms.has_own_time(self) -> Bool {
-  (@extra_minutes else 0) > 0 or (@repeat_time else 10_000) < 10_000
+  @past.pace is not none or (@extra_minutes else 0) > 0 or (@repeat_time else 10_000) < 10_000
 }
 
 fn Terms.pays_more(self, other: Terms) -> Bool {
@@ -546,11 +638,17 @@ fn count_cells(ranked: [Bid]) -> List<Text> {
   cells
 }
 
-fn Bid.time_line(self) -> Text {
+fn Bid.time_line(self, usual: Str) -> Text {
   minutes = @terms.ticks().ceil_div(ticks_a_minute)
   var line =
     "Time for {@client}: est. {(minutes / 60).with_commas()} h {(minutes % 60).zero_pad(2)} min"
-  line.add(", at 260 an hour, as in 1 past job")
+  line.add(
+    if @terms.past.pace is some(pace) {
+      ", at {pace} an hour, as in 2 past jobs for them"
+    } else {
+      ", {usual}"
+    }
+  )
   if @terms.repeat_time is some(share) and share < 10_000 {
     line.add(", with repeats at {F64(share) / 100.0}%")
   }
@@ -562,11 +660,10 @@ fn Bid.time_line(self) -> Text {
   "{line}."
 }
 
-fn ground_lines(ranked: [Bid]) -> List<Text> {
-  var lines: List<Text> = [
-    "Time: est. 0 h 03 min for 13 source words, at 260 an hour, as in 1 past job.",
-  ]
-  lines.append(ranked.filter(bid => bid.terms.has_own_time()).map(bid => bid.time_line()))
+fn ground_lines(ranked: [Bid], timed_jobs: Int) -> List<Text> {
+  usual = "at 260 an hour, as in {timed_jobs} past job{if timed_jobs == 1 { "" } else { "s" }}"
+  var lines: List<Text> = ["Time: est. 0 h 03 min for 13 source words, {usual}."]
+  lines.append(ranked.filter(bid => bid.terms.has_own_time()).map(bid => bid.time_line(usual)))
   for bid in ranked.filter(bid => bid.terms.is_translation) {
     rules = bid.terms.rules
     (name, _) = rules_name(rules).cut(',')
@@ -576,13 +673,28 @@ fn ground_lines(ranked: [Bid]) -> List<Text> {
   lines
 }
 
-fn expect_model(offered: [Terms]) {
-  bids = List.filled_by(offered.size, at => Bid { client: "C{at}", terms: offered[at] })
+fn history_of(bids: [Bid]) -> Text {
+  var text = "client,{model_jobs.replace("\n", "\n,")}\n"
+  for bid in bids {
+    for job in bid.terms.past.theirs { text.add("{bid.client.lower_ascii()},{job},,,,,\n") }
+    text.add(",{bid.terms.past.nobodys},,,,,\n")
+  }
+
+  // This has no figures, so that the last job is never taken for a row of totals.
+  "{text}somebody,,,,,,,\n"
+}
+
+fn expect_model(offered: [Terms], is_by_client: Bool = false) {
+  var bids = List.filled_by(offered.size, at => Bid { client: "C{at}", terms: offered[at] })
   write_file("text", model_text)
-  write_file("jobs", model_jobs)
+  write_file("jobs", history_of(bids))
   write_file("offers", "[{bids.map(bid => bid.entry()).join(",")}]")
-  result = run_compare()
+  result = run_compare(if is_by_client { "--pace-by-client" } else { "" })
   expect result.exit_code == 0 and result.stderr == ""
+
+  if not is_by_client {
+    for edit bid in bids { bid.terms.past = :nothing }
+  }
 
   ranked = bids.sorted_by(bid => bids.count(other => other.terms.pays_more(bid.terms)))
   var cells: List<Text> = ["Offers by estimated earnings per working hour"]
@@ -592,7 +704,9 @@ fn expect_model(offered: [Terms]) {
   cells.push("Counts by each client's rules")
   cells.append(count_cells(ranked))
   expect table_cells(result.stdout) == cells
-  expect result.stdout.ends_with("rest on\n{ground_lines(ranked).join("\n")}\n")
+
+  grounds = ground_lines(ranked, 1 + offered.sum(terms => terms.past.timed))
+  expect result.stdout.ends_with("rest on\n{grounds.join("\n")}\n")
 }
 
 test "every figure and label is the model's, for each pair of rules and sides" with scenarios {
@@ -609,11 +723,10 @@ test "every figure and label is the model's, for each kind of time" with scenari
   extra_minutes = each<u16?>(none, 0, 1, 1_000)
   usual = Terms { rules: :split, is_translation: false }
   with_tool(() => {
-    expect_model([
-      usual,
-      Terms { ..usual, repeat_time, extra_minutes },
-      Terms { ..usual, rules: :full },
-    ])
+    for past in Past.all {
+      timed = Terms { ..usual, repeat_time, extra_minutes, past }
+      expect_model([usual, timed, Terms { ..usual, rules: :full }], is_by_client: true)
+    }
   })
 }
 
@@ -623,8 +736,9 @@ test "every figure and label is the model's, for any offers" (
   one: Terms,
   other: Terms,
   more: MoreTerms,
+  is_by_client: Bool,
 ) with scenarios {
-  with_tool(() => expect_model([one, other] + more))
+  with_tool(() => expect_model([one, other] + more, is_by_client))
 }
 
 // A letter with its marks is one. Digits and signs aren't letters, in any script.

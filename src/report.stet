@@ -189,7 +189,8 @@ fn time_text(work: Work) -> Text {
 }
 
 fn pace_text(work: Work) -> Text {
-  "at {work.words_per_hour().with_commas()} an hour, as in {past_jobs(work.pace)}"
+  whose = if work.is_clients_pace { " for them" } else { "" }
+  "at {work.words_per_hour().with_commas()} an hour, as in {past_jobs(work.pace)}{whose}"
 }
 
 fn past_jobs(ratio: Ratio) -> Text { ratio.jobs.with_noun("past job", "past jobs") }
