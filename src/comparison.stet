@@ -22,6 +22,9 @@ pub data Comparison { usual: Work, quotes: List<Quote> }
 
 pub data Match { rate: OfferedRate, is_estimate: Bool }
 
+// What she wants to earn in an hour.
+pub type Target = Money where it > 0
+
 pub data NoWords {}
 
 // The client counts words, and the text's script doesn't show where they end.
@@ -237,5 +240,42 @@ pub proof fn matching_pays(text: Document, past: History, usual: Work, one: Offe
       and wanted.match_in(offered) returns asked
       and quote(text, Offer { ..other, rate: asked.rate }, past, usual) returns agreed {
     not wanted.earns_more(agreed) and agreed.hourly >= wanted.hourly
+  }
+}
+
+// Returns the rate to ask of this client, in their unit and by their rules, to earn the target.
+pub fn Quote.rate_for(self, target: Target) -> OfferedRate {
+  // It's the lowest rate that earns it, and it's refused only if it's too large.
+  claim if succeeds {
+    @earns(target, result.units) and not @earns(target, result.units - 1)
+  }
+
+  claim fails == not @earns(target, Int.max_value())
+
+  cents = Integer.from_int(target.units)
+  billing.lowest_rate(@quantity, @work.pay_to_earn(cents.mul_int(10_000)), @work.pay_to_earn(cents))
+}
+
+// At `rate`, it earns the target in its own time, both before the fee is rounded and after.
+spec fn Quote.earns(self, target: Target, rate: Int) -> Bool {
+  amount = rate * @quantity.units
+  amount * @work.ticks_per_hour() >= target.units * 10_000 * @work.ticks()
+    and (amount + 5_000) / 10_000 * @work.ticks_per_hour() >= target.units * @work.ticks()
+}
+
+// If a client agrees to the rate for her target, their new quote shows at least that much an hour.
+pub proof fn target_is_met(
+  text: Document,
+  past: History,
+  usual: Work,
+  offer: Offer,
+  target: Target,
+) {
+  require text.has_new_word()
+
+  claim if quote(text, offer, past, usual) returns offered
+      and offered.rate_for(target) returns asked
+      and quote(text, Offer { ..offer, rate: asked }, past, usual) returns agreed {
+    agreed.hourly >= target
   }
 }

@@ -90,6 +90,13 @@ test "a client who agrees to the matching rate comes first" (one: Terms, another
   expect compare(text, [raised, quotes[0].offer], past()).quotes[0].offer == raised
 }
 
+test "a client who agrees to the rate for the target pays it" (terms: Terms, cents: u32) {
+  text = Document.read(sample, :wrapped)
+  target: Target = Money.units(Int(cents) + 1)
+  rate = compare(text, [terms.offer("A")], past()).quotes[0].rate_for(target)
+  expect compare(text, [Offer { ..terms.offer("A"), rate }], past()).quotes[0].hourly >= target
+}
+
 test "an offer's time changes no count, no fee and no other quote" (one: Terms, another: Terms) {
   text = Document.read(sample, :wrapped)
   untimed = Terms { ..one, repeat_time: 100, extra_minutes: 0 }

@@ -116,6 +116,16 @@ pub fn Work.pay_to_match(self, other: Work, other_pay: Integer) -> Integer {
   billing.divide(share.numerator.mul(other_pay), share.denominator, :ceiling)
 }
 
+// Returns the least pay for this work that comes to `hourly` an hour.
+pub fn Work.pay_to_earn(self, hourly: Integer) -> Integer {
+  claim (result.value() - 1) * @ticks_per_hour()
+    < hourly.value() * @ticks()
+    <= result.value() * @ticks_per_hour()
+
+  hours = @hours()
+  billing.divide(hours.numerator.mul(hourly), hours.denominator, :ceiling)
+}
+
 // Returns this time divided by the other.
 fn Work.share_of(self, other: Work) -> Fraction {
   (own, others) = (@hours(), other.hours())

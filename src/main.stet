@@ -2,8 +2,8 @@
 import cli
 import io
 import system
-import ./billing
-import ./comparison
+import ./billing { Money }
+import ./comparison { Target }
 import ./document { Document }
 import ./history { History }
 import ./offers
@@ -24,10 +24,30 @@ data CompareOptions {
   history: cli.File,         // your past jobs, in CSV
   pair: Text?,               // use only the past jobs in this language pair
   pace_by_client: Bool,      // time each offer by your past jobs for its client, given two or more
+  target: Amount?,           // also give the rates that would earn this much an hour
   paragraph_per_line: Bool,  // end a paragraph at every line break, and not only at a blank line
 }
 
 Command is cli.Cli
+CompareOptions is cli.Cli { target as "--target AMOUNT" }
+
+// A Decimal would also read 1e2, and take 1.000, which may mean a thousand, for 1.
+data Amount { hourly: Target }
+
+Amount is Shown {
+  fn text(self) -> Text { @hourly.text() }
+}
+
+Amount is FromText {
+  misfit = "must be an amount above 0, with up to two decimal places"
+
+  fn read(text: Str) -> Amount? {
+    (_, places) = text.cut('.')
+    if (places else "").size > 2 or text.lower_ascii().has('e') { return none }
+
+    Amount { hourly: try Target.of(try Money.read(text)) }
+  }
+}
 
 // What's wrong with one of the user's files, in her words.
 type BadInput { message: Text }
@@ -76,7 +96,7 @@ fn compare(file: cli.File, options: CompareOptions) -> Text {
   {
     offered = offers.read(offers_text)
     past = History.read(history_text, options.pair, options.pace_by_client)
-    report.comparison_of(comparison.compare(text, offered, past))
+    report.comparison_of(comparison.compare(text, offered, past), options.target?.hourly)
   } catch e {
     fail match e {
       offers.BadOffers(bad) => bad_file(options.offers, bad.message)

@@ -441,6 +441,97 @@ test "without the option, and with the defaults written out, no offer has its ow
   })
 }
 
+test "twenty minutes in a portal put the example's best offer last" with scenarios {
+  with_example(() => {
+    write_file("offers", example_offers.replace(": 70", `: 70, "extra_minutes": 20`))
+    expect run_compare("--target 45") == printed("""
+      Offers by estimated earnings per working hour
+      #  Client    Per hour         Fee     Billed  Unit              Rate
+      1  Birke   est. 41.16       21.60      16.00  source line       1.35
+      2  Cedro   est. 39.79  est. 20.88  est. 0.58  translated page  36.00
+      3  Alder   est. 27.26       23.39     146.20  source word       0.16
+
+      Rates that would earn the same
+                 Birke, per       Cedro, per   Alder, per
+      To match  source line  translated page  source word
+      Birke               -     est. 37.2414  est. 0.2417
+      Cedro     est. 1.3050                -  est. 0.2336
+      Alder     est. 0.8941     est. 24.6638            -
+
+      Rates that would earn 45.00 an hour
+      Client  Unit                     Rate
+      Birke   source line       est. 1.4756
+      Cedro   translated page  est. 40.7061
+      Alder   source word       est. 0.2641
+
+      Counts by each client's rules
+      Client  Counted                      In all  In repeats  Discount  Per unit
+      Birke   characters with spaces          872         178        0%        55
+      Cedro   characters without spaces  est. 859    est. 175        0%     1,500
+      Alder   words, split at hyphens         170          34       70%         1
+
+      What the estimates (est.) rest on
+      Time: est. 0 h 32 min for 163 source words, at 311 an hour, as in 3 past jobs.
+      Time for Alder: est. 0 h 52 min, at 311 an hour, as in 3 past jobs, including 20 min extra.
+      Length: 119.7% of the source's characters without spaces, as in 3 past jobs.
+      """)
+  })
+}
+
+test "a rate for the target is enough both before its fee is rounded and after" with scenarios {
+  offered = [
+    ("Alder", `"rate": 0.2003, "of": "source"`),
+    ("Birke", `"rate": 0.2, "of": "source", "extra_minutes": 1`),
+  ]
+  with_offers(offered, () => {
+    expect run_compare("--target 20.02") == printed("""
+      Offers by estimated earnings per working hour
+      #  Client    Per hour   Fee  Billed  Unit           Rate
+      1  Alder   est. 20.05  4.01   20.00  source word  0.2003
+      2  Birke   est. 18.46  4.00   20.00  source word    0.20
+
+      Rates that would earn the same
+                 Alder, per   Birke, per
+      To match  source word  source word
+      Alder               -  est. 0.2173
+      Birke     est. 0.1848            -
+
+      Rates that would earn 20.02 an hour
+      Client  Unit                Rate
+      Alder   source word  est. 0.2003
+      Birke   source word  est. 0.2169
+
+      Counts by each client's rules
+      Client  Counted  In all  In repeats  Discount  Per unit
+      Alder   words        20           5        0%         1
+      Birke   words        20           5        0%         1
+
+      What the estimates (est.) rest on
+      Time: est. 0 h 12 min for 20 source words, at 100 an hour, as in 1 past job.
+      Time for Birke: est. 0 h 13 min, at 100 an hour, as in 1 past job, including 1 min extra.
+      """)
+  })
+}
+
+test "a single offer has a rate for the target, unless that's too large" with scenarios {
+  with_offers([("Alder", `"rate": 0.2, "of": "source"`)], () => {
+    expect run_compare("--target 0.01").stdout
+      .contains("Alder   source word  est. 0.0003\n\nCounts")
+
+    write_file("jobs", "hours,source_words\n1,1\n")
+    expect run_compare("--target 90000000000000000")
+      == refused("a figure is too large: check the offers and the history")
+  })
+}
+
+test "a target that isn't an amount above 0 exits with 2" with scenarios {
+  target = each("0", "0.00", "-45", "45.001", "1.000", "1e2", "45,50", "much", "")
+  with_example(() => {
+    result = run_compare("--target {target}")
+    expect result.exit_code == 2 and result.stdout == "" and result.stderr.contains("target")
+  })
+}
+
 // The rest of this file checks `compare` against a model that shares no code with it.
 const model_text =
   "Shut the off-site lid.\n\nNow sign the hand-made day-book.\n\nShut the off-site lid."
@@ -621,6 +712,21 @@ fn matching_cells(ranked: [Bid]) -> List<Text> {
   cells
 }
 
+fn target_cells(ranked: [Bid], cents: Int) -> List<Text> {
+  var cells: List<Text> = [
+    "Rates that would earn {decimal(cents, 2)} an hour",
+    "Client",
+    "Unit",
+    "Rate",
+  ]
+  for bid in ranked {
+    rate = bid.terms.lowest_rate(cents * 10_000, cents, ticks_an_hour)
+    cells.append([bid.client, bid.terms.unit(), est(shown_rate(rate), true)])
+  }
+
+  cells
+}
+
 fn count_cells(ranked: [Bid]) -> List<Text> {
   var cells: List<Text> = ["Client", "Counted", "In all", "In repeats", "Discount", "Per unit"]
   for bid in ranked {
@@ -684,12 +790,17 @@ fn history_of(bids: [Bid]) -> Text {
   "{text}somebody,,,,,,,\n"
 }
 
-fn expect_model(offered: [Terms], is_by_client: Bool = false) {
+fn expect_model(offered: [Terms], is_by_client: Bool = false, target: Positive? = none) {
   var bids = List.filled_by(offered.size, at => Bid { client: "C{at}", terms: offered[at] })
   write_file("text", model_text)
   write_file("jobs", history_of(bids))
   write_file("offers", "[{bids.map(bid => bid.entry()).join(",")}]")
-  result = run_compare(if is_by_client { "--pace-by-client" } else { "" })
+  var options: Text = if is_by_client { "--pace-by-client" } else { "" }
+  if target is some(cents) {
+    options.add(" --target {decimal(cents, 2).replace(",", "")}")
+  }
+
+  result = run_compare(options)
   expect result.exit_code == 0 and result.stderr == ""
 
   if not is_by_client {
@@ -701,6 +812,8 @@ fn expect_model(offered: [Terms], is_by_client: Bool = false) {
   cells.append(ranking_cells(ranked))
   cells.push("Rates that would earn the same")
   cells.append(matching_cells(ranked))
+  if target is some(cents) { cells.append(target_cells(ranked, cents)) }
+
   cells.push("Counts by each client's rules")
   cells.append(count_cells(ranked))
   expect table_cells(result.stdout) == cells
@@ -725,7 +838,11 @@ test "every figure and label is the model's, for each kind of time" with scenari
   with_tool(() => {
     for past in Past.all {
       timed = Terms { ..usual, repeat_time, extra_minutes, past }
-      expect_model([usual, timed, Terms { ..usual, rules: :full }], is_by_client: true)
+      expect_model(
+        [usual, timed, Terms { ..usual, rules: :full }],
+        is_by_client: true,
+        target: 100_000,
+      )
     }
   })
 }
@@ -737,8 +854,9 @@ test "every figure and label is the model's, for any offers" (
   other: Terms,
   more: MoreTerms,
   is_by_client: Bool,
+  target: Positive?,
 ) with scenarios {
-  with_tool(() => expect_model([one, other] + more, is_by_client))
+  with_tool(() => expect_model([one, other] + more, is_by_client, target))
 }
 
 // A letter with its marks is one. Digits and signs aren't letters, in any script.

@@ -1,6 +1,6 @@
 // Lays out what the commands print.
 import unicode
-import ./comparison { Comparison, Quote }
+import ./comparison { Comparison, Quote, Target }
 import ./counting { Measure }
 import ./document { Count, Document }
 import ./estimates { Work }
@@ -29,10 +29,15 @@ pub fn repeats(text: Document) -> Text {
   unicode.format_table([["Repeats", "Sentence"]] + rows, [:right, :left])
 }
 
-pub fn comparison_of(compared: Comparison) -> Text {
+pub fn comparison_of(compared: Comparison, target: Target?) -> Text {
   var sections: List<Text> = ["Offers by estimated earnings per working hour\n{ranking(compared)}"]
   if compared.quotes.size > 1 {
     sections.push("Rates that would earn the same\n{matching_rates(compared.quotes)}")
+  }
+
+  if target is some(hourly) {
+    title = "Rates that would earn {hourly.text().with_commas()} an hour"
+    sections.push("{title}\n{target_rates(compared.quotes, hourly)}")
   }
 
   sections.push("Counts by each client's rules\n{client_counts(compared.quotes)}")
@@ -102,6 +107,20 @@ fn matching_cell(quote: Quote, other: Quote) -> Text {
 
   found = quote.match_in(other)
   labeled(rate_text(found.rate), found.is_estimate)
+}
+
+fn target_rates(quotes: [Quote], target: Target) -> Text {
+  header: List<Text> = ["Client", "Unit", "Rate"]
+  rows = quotes.map(quote => target_row(quote, target))
+  unicode.format_table([header] + rows, [:left, :left, :right])
+}
+
+fn target_row(quote: Quote, target: Target) -> List<Text> {
+  claim if succeeds {
+    result.size == 3 and shows(result[2], rate_text(quote.rate_for(target)), true)
+  }
+
+  [quote.offer.client, unit_name(quote.offer), labeled(rate_text(quote.rate_for(target)), true)]
 }
 
 fn unit_name(offer: Offer) -> Text { "{offer.side.adjective} {offer.unit.name}" }
