@@ -1,6 +1,5 @@
 // Turns a count into what a client is billed. A Decimal's `units` are its last place: hundredths
 // of a quantity, of a percent or of money, and ten-thousandths of a rate.
-import big { Integer }
 import ./document { Count }
 import ./offers { Offer, OfferedRate, PositiveQuantity, Quantity, Rate }
 
@@ -64,27 +63,21 @@ pub spec fn cents_for(rate: OfferedRate, quantity: Quantity) -> Int {
 
 // Returns the lowest rate at which `quantity` comes to at least `unrounded` ten-thousandths of a
 // cent before its fee is rounded, and to at least `cents` after.
-pub fn lowest_rate(quantity: PositiveQuantity, unrounded: Integer, cents: Integer) -> OfferedRate {
-  proved require unrounded.value() >= 1
+pub fn lowest_rate(quantity: PositiveQuantity, unrounded: i128, cents: i128) -> OfferedRate {
+  require unrounded >= 1, cents >= 0
 
   claim if succeeds {
-    reaches(result.units * quantity.units, unrounded.value(), cents.value())
-      and not reaches((result.units - 1) * quantity.units, unrounded.value(), cents.value())
+    reaches(result.units * quantity.units, unrounded, cents)
+      and not reaches((result.units - 1) * quantity.units, unrounded, cents)
   }
 
-  claim fails == not reaches(Int.max_value() * quantity.units, unrounded.value(), cents.value())
+  claim fails == not reaches(Int.max_value() * quantity.units, unrounded, cents)
 
-  rounds_to_cents = cents.mul_int(10_000).sub_int(5_000)
-  needed = if unrounded.compare(rounds_to_cents) > 0 { unrounded } else { rounds_to_cents }
-  Rate.units(fit(divide(needed, Integer.from_int(quantity.units), :ceiling)))
+  rounds_to_cents = (cents.checked_mul(10_000) else fail TooLarge {}) - 5_000
+  units = divide_up(max(unrounded, rounds_to_cents), quantity.units)
+  Rate.units(Int.of(units) else fail TooLarge {})
 }
 
 spec fn reaches(amount: Int, unrounded: Int, cents: Int) -> Bool {
   amount >= unrounded and (amount + 5_000) / 10_000 >= cents
 }
-
-pub fn divide(amount: Integer, divisor: Integer, rounding: Round) -> Integer {
-  amount.div_rounded(divisor, rounding) else panic("a time or a quantity is never 0")
-}
-
-pub fn fit(figure: Integer) -> Int { figure.to_int() else fail TooLarge {} }

@@ -40,15 +40,9 @@ test "a fee that's too large to hold is refused" {
   expect fee(900_000_000_000_000, 1000) fails TooLarge {}
 }
 
-type Positive = Int where it >= 1
-
-fn rate_for(quantity: PositiveQuantity, unrounded: Positive, cents: Int) -> OfferedRate {
-  lowest_rate(quantity, Integer.from_int(unrounded), Integer.from_int(cents))
-}
-
 test "the lowest rate is enough both before its fee is rounded and after" {
-  expect rate_for(20, 4_001_000, 400) == 0.2001  // 0.20 would do only once it's rounded.
-  expect rate_for(20, 4_001_000, 401) == 0.2003  // 0.2002 would be rounded down to 4.00.
-  expect rate_for(20, 1, 0) == 0.0001
-  expect rate_for(0.01, 1, Int.max_value()) fails TooLarge {}
+  expect lowest_rate(20, 4_001_000, 400) == 0.2001  // 0.20 would do only once it's rounded.
+  expect lowest_rate(20, 4_001_000, 401) == 0.2003  // 0.2002 would be rounded down to 4.00.
+  expect lowest_rate(20, 1, 0) == 0.0001
+  expect lowest_rate(0.01, 1, each(i128(Int.max_value()), i128.max_value())) fails TooLarge {}
 }

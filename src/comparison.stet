@@ -1,5 +1,4 @@
 // Works out what each offer would pay for one text, and ranks them.
-import big { Integer }
 import ./billing { Money }
 import ./counting
 import ./document { Count, Document }
@@ -208,12 +207,11 @@ pub fn Quote.match_in(self, other: Quote) -> Match {
     result.is_estimate == (@has_estimated_terms() or other.has_estimated_terms())
   }
 
-  unrounded = Integer.from_int(@offer.rate.units).mul_int(@quantity.units)
   Match {
     rate: billing.lowest_rate(
       other.quantity,
-      other.work.pay_to_match(@work, unrounded),
-      other.work.pay_to_match(@work, Integer.from_int(@fee.units)),
+      other.work.pay_to_match(@work, i128(@offer.rate.units) * @quantity.units),
+      other.work.pay_to_match(@work, @fee.units),
     ),
     is_estimate: @is_estimate() or other.is_estimate() or @work.is_own() or other.work.is_own(),
   }
@@ -252,8 +250,8 @@ pub fn Quote.rate_for(self, target: Target) -> OfferedRate {
 
   claim fails == not @earns(target, Int.max_value())
 
-  cents = Integer.from_int(target.units)
-  billing.lowest_rate(@quantity, @work.pay_to_earn(cents.mul_int(10_000)), @work.pay_to_earn(cents))
+  cents = i128(target.units)
+  billing.lowest_rate(@quantity, @work.pay_to_earn(cents * 10_000), @work.pay_to_earn(cents))
 }
 
 // At `rate`, it earns the target in its own time, both before the fee is rounded and after.

@@ -79,7 +79,7 @@ pub fn Work.minutes(self) -> Int {
   }
 
   hours = @hours()
-  billing.fit(billing.divide(hours.numerator.mul_int(60), hours.denominator, :ceiling))
+  fit(divide(hours.numerator.mul_int(60), hours.denominator, :ceiling))
 }
 
 pub fn Work.words_per_hour(self) -> Int {
@@ -95,35 +95,46 @@ pub fn Work.hourly(self, fee: Money) -> Money {
   }
 
   hours = @hours()
-  cents = billing.divide(hours.denominator.mul_int(fee.units), hours.numerator, :floor)
-  Money.units(billing.fit(cents))
+  Money.units(fit(divide(hours.denominator.mul_int(fee.units), hours.numerator, :floor)))
 }
 
 pub fn Work.pays_more(self, fee: Money, other: Work, other_fee: Money) -> Bool {
   claim result == @earns_more(fee.units, other, other_fee.units)
+
+  if self == other { return fee > other_fee }  // This is the usual case, and much quicker.
 
   share = @share_of(other)
   share.denominator.mul_int(fee.units).compare(share.numerator.mul_int(other_fee.units)) > 0
 }
 
 // Returns the least pay for this work that's as much by the hour as `other_pay` is for the other.
-pub fn Work.pay_to_match(self, other: Work, other_pay: Integer) -> Integer {
-  claim every pay: Int {
-    (pay < result.value()) == other.earns_more(other_pay.value(), self, pay)
+pub fn Work.pay_to_match(self, other: Work, other_pay: i128) -> i128 {
+  require other_pay >= 0
+
+  claim if succeeds {
+    not other.earns_more(other_pay, self, result) and other.earns_more(other_pay, self, result - 1)
   }
 
+  claim fails == other.earns_more(other_pay, self, i128.max_value())
+
+  if self == other { return other_pay }  // This is the usual case, and much quicker.
+
   share = @share_of(other)
-  billing.divide(share.numerator.mul(other_pay), share.denominator, :ceiling)
+  divide(share.numerator.mul(Integer.from_i128(other_pay)), share.denominator, :ceiling)
 }
 
 // Returns the least pay for this work that comes to `hourly` an hour.
-pub fn Work.pay_to_earn(self, hourly: Integer) -> Integer {
-  claim (result.value() - 1) * @ticks_per_hour()
-    < hourly.value() * @ticks()
-    <= result.value() * @ticks_per_hour()
+pub fn Work.pay_to_earn(self, hourly: i128) -> i128 {
+  require hourly >= 0
+
+  claim if succeeds {
+    (result - 1) * @ticks_per_hour() < hourly * @ticks() <= result * @ticks_per_hour()
+  }
+
+  claim fails == (hourly * @ticks() > i128.max_value() * @ticks_per_hour())
 
   hours = @hours()
-  billing.divide(hours.numerator.mul(hourly), hours.denominator, :ceiling)
+  divide(hours.numerator.mul(Integer.from_i128(hourly)), hours.denominator, :ceiling)
 }
 
 // Returns this time divided by the other.
@@ -134,3 +145,10 @@ fn Work.share_of(self, other: Work) -> Fraction {
     denominator: own.denominator.mul(others.numerator),
   }
 }
+
+fn divide(amount: Integer, divisor: Integer, rounding: Round) -> i128 {
+  quotient = amount.div_rounded(divisor, rounding) else panic("no work is done in no time")
+  quotient.to_i128() else fail TooLarge {}
+}
+
+fn fit(figure: i128) -> Int { Int.of(figure) else fail TooLarge {} }

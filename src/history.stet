@@ -37,7 +37,7 @@ data Totals {
 Totals is csv.Csv
 
 // The jobs of one language pair.
-pub type History { jobs: List<Job> }
+pub type History { jobs: List<Job>, has_clients: Bool }
 
 // In `jobs` past jobs, `source` words or characters came to `outcome`. These are totals, so a long
 // job weighs more than a short one.
@@ -56,6 +56,8 @@ pub fn History.read(text: Str, pair: Str?, reads_clients: Bool = false) -> Histo
     }
   }
 
+  claim if succeeds { result.has_clients == reads_clients }
+
   jobs = read_jobs(text, reads_clients) catch e { fail BadHistory { message: "{e}" } }
   if jobs.is_empty() { fail BadHistory { message: "there are no past jobs" } }
 
@@ -67,14 +69,14 @@ pub fn History.read(text: Str, pair: Str?, reads_clients: Bool = false) -> Histo
       fail BadHistory { message: "no job's pair is {wanted}, only {listed}" }
     }
 
-    return History { jobs: jobs.filter(job => job.pair_key() == key) }
+    return History { jobs: jobs.filter(job => job.pair_key() == key), has_clients: reads_clients }
   }
 
   if pairs.size > 1 {
     fail BadHistory { message: "choose one of these with --pair: {listed}" }
   }
 
-  History { jobs }
+  History { jobs, has_clients: reads_clients }
 }
 
 spec fn Job.is_in(self, pair: Str) -> Bool {
@@ -203,11 +205,15 @@ pub fn History.pace_for(self, client: Str) -> Ratio? {
   // It's never refused where her usual pace isn't.
   claim if can_pool(@jobs.map(job => job.words_and_time())) { succeeds }
 
-  key = unicode.name_key(client)
-  theirs = @jobs.filter(job => job.client is some(name) and unicode.name_key(name) == key)
-  if theirs.count(job => job.source_words is not none and job.hours is not none) < 2 { return none }
+  if not @has_clients { return none }
 
-  History { jobs: theirs }.pace()
+  key = unicode.name_key(client)
+  figures: List<(Length?, Length?)> = @jobs
+    .filter(job => unicode.name_key(job.client else "") == key)
+    .map(job => (job.source_words, job.hours?.units))
+  if figures.count(figure => figure is (some(_), some(_))) < 2 { return none }
+
+  pool(figures, "source_words and hours")
 }
 
 // Compares sources with their translations. Words and characters each have their own ratio, since
@@ -257,6 +263,8 @@ pub spec fn History.has_pace(self, ratio: Ratio) -> Bool {
 }
 
 pub spec fn History.has_pace_for(self, client: Str, pace: Ratio?) -> Bool {
+  if not @has_clients { return pace is none }
+
   figures = @jobs.filter(job => job.is_for(client)).map(job => job.words_and_time())
   match pace {
     some(ratio) => ratio.jobs >= 2 and is_total_of(figures, ratio)
@@ -265,7 +273,7 @@ pub spec fn History.has_pace_for(self, client: Str, pace: Ratio?) -> Bool {
 }
 
 spec fn Job.is_for(self, client: Str) -> Bool {
-  @client is some(name) and unicode.name_key(name) == unicode.name_key(client)
+  unicode.name_key(@client else "") == unicode.name_key(client)
 }
 
 pub spec fn History.has_growth(self, measure: Measure, ratio: Ratio) -> Bool {
