@@ -6,6 +6,8 @@ import ./estimates { Work }
 import ./history { History, Ratio }
 import ./offers { Offer, OfferedRate, PositiveQuantity }
 
+part proofs/comparison
+
 pub data Quote {
   offer: Offer,
   growth: Ratio?,  // what the count was estimated with, if it was
@@ -93,19 +95,43 @@ pub fn compare(text: Document, offered: [Offer], past: History) -> Comparison {
   }
 
   usual = Work { words, pace: past.pace() }
-  var quotes = offered.map(offer => quote(text, offer, past, usual))
+  quotes = offered.map(offer => quote(text, offer, past, usual))
 
   // Without this step, showing that no offer is lost takes a long search.
   prove identical(quotes.map(each => each.offer), offered)
 
-  quotes.sort_with((one, other) => one.pays_more(other))
-  Comparison { usual, quotes }
+  proof shown_earnings_follow(quotes)
+  Comparison { usual, quotes: best_first(quotes) }
+}
+
+fn best_first(quotes: [Quote]) -> List<Quote> {
+  claim is_permutation(result, quotes)
+  claim every below in 0..result.size {
+    every above in 0..below { not result[below].earns_more(result[above]) }
+  }
+
+  proof earnings_are_ordered(quotes)
+  prove every a in quotes {
+    every b in quotes {
+      if a.earns_more(b) {
+        quotes.count(it => it.earns_more(a)) < quotes.count(it => it.earns_more(b))
+      }
+    }
+  }
+
+  quotes.sorted_by(each => each.count_better(quotes))
+}
+
+fn Quote.count_better(self, quotes: [Quote]) -> Int {
+  claim result == quotes.count(other => other.earns_more(self))
+
+  quotes.count(other => other.pays_more(self))
 }
 
 fn quote(text: Document, offer: Offer, past: History, usual: Work) -> Quote {
   proved require text.has_new_word()
 
-  claim if succeeds { result.offer == offer }
+  claim if succeeds { result.offer == offer and result.shows_earnings() }
 
   claim if succeeds {
     result.quantity == billing.billed_quantity(result.count, offer)
@@ -175,21 +201,27 @@ pub proof fn time_is_not_billed(
 }
 
 spec fn Quote.earns_more(self, other: Quote) -> Bool {
+  opaque
+
   @work.earns_more(@fee.units, other.work, other.fee.units)
 }
 
-fn Quote.pays_more(self, other: Quote) -> Bool { @work.pays_more(@fee, other.work, other.fee) }
+fn Quote.pays_more(self, other: Quote) -> Bool {
+  claim result == @earns_more(other)
+
+  @work.pays_more(@fee, other.work, other.fee)
+}
 
 // Offers that pay the same by the hour share a place.
-pub fn Comparison.place_of(self, ranked: Quote) -> Int {
-  1 + @quotes.count(other => other.pays_more(ranked))
-}
+pub fn Comparison.place_of(self, ranked: Quote) -> Int { 1 + ranked.count_better(@quotes) }
 
 // An offer has a better place just when it pays more by the hour.
 pub proof fn places_follow_earnings(compared: Comparison, one: Quote, other: Quote) {
   require compared.quotes.has(one), compared.quotes.has(other)
 
   claim (compared.place_of(one) < compared.place_of(other)) == one.earns_more(other)
+
+  earnings_are_ordered(compared.quotes)
 }
 
 // Returns the rate to ask of `other`'s client, in their unit and by their rules, to earn as much by
@@ -207,6 +239,7 @@ pub fn Quote.match_in(self, other: Quote) -> Match {
     result.is_estimate == (@has_estimated_terms() or other.has_estimated_terms())
   }
 
+  proof fee_fits_if_matched(self, other)
   Match {
     rate: billing.lowest_rate(
       other.quantity,
@@ -238,6 +271,14 @@ pub proof fn matching_pays(text: Document, past: History, usual: Work, one: Offe
       and wanted.match_in(offered) returns asked
       and quote(text, Offer { ..other, rate: asked.rate }, past, usual) returns agreed {
     not wanted.earns_more(agreed) and agreed.hourly >= wanted.hourly
+  }
+
+  prove every a: Quote {
+    every b: Quote {
+      if a.shows_earnings() and b.shows_earnings() and not b.earns_more(a) { a.hourly >= b.hourly }
+    }
+  } by {
+    shown_in_order(a, b)
   }
 }
 

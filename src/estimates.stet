@@ -45,11 +45,21 @@ pub fn Work.is_own(self) -> Bool { @is_clients_pace or @repeat_time < 100 or @ex
 // The time is exactly `ticks() / ticks_per_hour()` hours. The repeat time is in hundredths of a
 // percent, and the pace in hundredths of an hour.
 pub spec fn Work.ticks(self) -> Int {
+  opaque
+
+  claim result >= 1
+
   (@words.first * 10_000 + @words.repeated * @repeat_time.units) * @pace.outcome * 60
     + @extra_minutes * 10_000 * @pace.source * 100
 }
 
-pub spec fn Work.ticks_per_hour(self) -> Int { 10_000 * @pace.source * 100 * 60 }
+pub spec fn Work.ticks_per_hour(self) -> Int {
+  opaque
+
+  claim result >= 1
+
+  10_000 * @pace.source * 100 * 60
+}
 
 // Getting `pay` for this work is more by the hour than getting `other_pay` for the other.
 pub spec fn Work.earns_more(self, pay: Int, other: Work, other_pay: Int) -> Bool {
@@ -60,7 +70,7 @@ pub spec fn Work.earns_more(self, pay: Int, other: Work, other_pay: Int) -> Bool
 data Fraction { numerator: Integer, denominator: Integer }
 
 fn Work.hours(self) -> Fraction {
-  claim result.numerator.value() == @ticks() and @ticks() >= 1
+  claim result.numerator.value() == @ticks()
   claim result.denominator.value() == @ticks_per_hour()
 
   weighted = i128(@words.first) * 10_000 + i128(@words.repeated) * @repeat_time.units
@@ -139,6 +149,9 @@ pub fn Work.pay_to_earn(self, hourly: i128) -> i128 {
 
 // Returns this time divided by the other.
 fn Work.share_of(self, other: Work) -> Fraction {
+  claim result.numerator.value() == @ticks() * other.ticks_per_hour()
+  claim result.denominator.value() == @ticks_per_hour() * other.ticks()
+
   (own, others) = (@hours(), other.hours())
   Fraction {
     numerator: own.numerator.mul(others.denominator),
@@ -147,6 +160,12 @@ fn Work.share_of(self, other: Work) -> Fraction {
 }
 
 fn divide(amount: Integer, divisor: Integer, rounding: Round) -> i128 {
+  proved require amount.value() >= 0, divisor.value() >= 1
+
+  claim if rounding == :ceiling {
+    fails == (amount.value() > i128.max_value() * divisor.value())
+  }
+
   quotient = amount.div_rounded(divisor, rounding) else panic("no work is done in no time")
   quotient.to_i128() else fail TooLarge {}
 }

@@ -213,6 +213,7 @@ pub fn History.pace_for(self, client: Str) -> Ratio? {
     .map(job => (job.source_words, job.hours?.units))
   if figures.count(figure => figure is (some(_), some(_))) < 2 { return none }
 
+  proof fewer_jobs_total_less(@jobs, client)
   pool(figures, "source_words and hours")
 }
 
@@ -274,6 +275,16 @@ pub spec fn History.has_pace_for(self, client: Str, pace: Ratio?) -> Bool {
 
 spec fn Job.is_for(self, client: Str) -> Bool {
   unicode.name_key(@client else "") == unicode.name_key(client)
+}
+
+proof fn fewer_jobs_total_less(jobs: [Job], client: Str) {
+  decreases jobs.size
+
+  spec all = jobs.map(job => job.words_and_time())
+  spec theirs = jobs.filter(job => job.is_for(client)).map(job => job.words_and_time())
+  claim total_source(theirs) <= total_source(all) and total_outcome(theirs) <= total_outcome(all)
+
+  if not jobs.is_empty() { fewer_jobs_total_less(jobs[..jobs.size - 1], client) }
 }
 
 pub spec fn History.has_growth(self, measure: Measure, ratio: Ratio) -> Bool {
