@@ -50,8 +50,6 @@ proof fn shown_earnings_follow(quotes: [Quote]) {
     every b in quotes {
       if not b.earns_more(a) { a.hourly >= b.hourly }
     }
-  } by {
-    shown_in_order(a, b)
   }
 }
 
