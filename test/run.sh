@@ -34,3 +34,20 @@ awk 'BEGIN { for (i = 0; i < 1000000; i++) print "Dr." }' > titles
 "$PROGRAM" count titles > out
 grep -qx 'Sentences  *1  *0' out
 grep -qx 'Words  *1,000,000  *0' out
+
+# The million words again, with half of them in repeats, and a history of 200,000 jobs.
+cat > offers <<'END'
+[{"client": "A", "rate": 0.1, "per": "word", "of": "source", "repeat_time": 20},
+ {"client": "B", "rate": 0.1, "per": "word", "of": "source", "extra_minutes": 90}]
+END
+awk 'BEGIN {
+  print "client,hours,source_words"
+  for (i = 0; i < 100000; i++) print "A,2,1000\nC,6,1000"
+}' > jobs
+"$PROGRAM" compare book --offers offers --history jobs --pace-by-client --target 50 > out
+tr -s ' ' < out > squeezed
+grep -qx '1 A est. 83.33 100,000.00 1,000,000.00 source word 0.10' squeezed
+grep -qx '2 B est. 24.99 100,000.00 1,000,000.00 source word 0.10' squeezed
+grep -qx 'A source word est. 0.06' squeezed
+grep -qx 'B source word est. 0.2001' squeezed
+grep -q '^Time for A: est. 1,200 h 00 min, at 500 an hour, as in 100,000 past jobs for them' out
