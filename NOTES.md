@@ -37,4 +37,5 @@ None.
 - A matching rate, or a rate for the target, is the lowest to four places that pays as much per hour both before fees are rounded to cents and after. It keeps the client's rules, discount, rounding and time, and holds for this text only.
 - A matching rate is an estimate if either offer's count is, or either has its own time. A rate for the target always is.
 - Offers rank by fee divided by time, compared exactly, so two that show the same hourly earnings may have different places. Equal ones share a place, in the order of the file.
+- A target is written with a decimal point, and no exponent or thousands separator. A third decimal place is refused even if it's 0, since 1.000 may mean a thousand.
 - A rule in the offers file that's misspelled, or doesn't apply to its unit, is refused. So are two offers with one name, and a comparison of a text with no words outside its repeats.

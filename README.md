@@ -30,7 +30,15 @@ That prints:
     Time: est. 0 h 32 min for 163 source words, at 311 an hour, as in 3 past jobs.
     Length: 119.7% of the source's characters without spaces, as in 3 past jobs.
 
-So to earn what Alder offers, ask Birke for 1.462 a line.
+So to earn as much per hour as Alder offers, ask Birke for 1.462 a line. A matching rate allows for [each client's time](#each-clients-time), so with a quicker client its fee may be lower.
+
+To find the rate that would earn what you need, add `--target 45`, or any other hourly amount above 0 with up to two decimal places. That adds this before the counts:
+
+    Rates that would earn 45.00 an hour
+    Client  Unit                     Rate
+    Alder   source word       est. 0.1615
+    Birke   source line       est. 1.4756
+    Cedro   translated page  est. 40.7061
 
 To get a text's plain counts for your records, and see which sentences are taken as repeats:
 
@@ -65,6 +73,8 @@ Thai, Lao, Khmer and Burmese have no spaces between words. If more than half of 
 | `hyphens` | For words, `join` (well-known is one) or `split` (it's two). For characters, `counted` or `ignored` | `join`, `counted` |
 | `repeat_discount` | The percentage taken off a sentence after its first appearance | 0 |
 | `round_up_to` | 1 if a started unit is billed in full, 0.5 for half pages, and so on | 0.01 |
+| `extra_minutes` | Fixed time for the job, such as in their portal, in whole minutes | 0 |
+| `repeat_time` | The percentage of the usual time that a repeat takes with their tools, from 0 to 100, with up to two decimal places | 100 |
 
 ## The history
 It's a CSV file with a row for each past job, as in [example/jobs.csv](example/jobs.csv). Leave blank what you didn't record, and don't use thousands separators. If semicolons separate the cells, write hours with a decimal comma. Other columns are ignored.
@@ -78,6 +88,19 @@ The last row that isn't blank is left out as a row of totals if two or more jobs
 | `source_characters` and `translated_characters` | an offer for translated characters with spaces |
 | `source_characters_without_spaces` and `translated_characters_without_spaces` | the same without spaces |
 | `pair`, such as en-de | a history of several language pairs. Choose one with `--pair en-de`. If no column is headed `pair`, one headed `language pair` or `language_pair` is used |
+| `client` | `--pace-by-client`. Without that option it's ignored |
+
+## Each client's time
+Offers rank by their fee divided by their time. An offer's time is the words outside repeats, plus `repeat_time` percent of those inside, at its pace, plus its `extra_minutes`. Neither field changes a count or a fee.
+
+The usual pace comes from all of the pair's jobs. With `--pace-by-client`, an offer has its client's pace instead, if two or more of those jobs are theirs and have both `source_words` and `hours`. A name's case, and the spaces around it, don't matter. Lengths always come from all of the pair's jobs.
+
+An offer with its client's pace, extra minutes or a repeat time below 100 gets a line of its own, and its matching rates are marked `est.`:
+
+    Time for Alder: est. 0 h 26 min, at 50 an hour, as in 2 past jobs for them, with repeats at 20%, including 6 min extra.
+
+- **Time that you give as extra mustn't also be in the history's hours,** or it's counted twice. Likewise, if quick repeats already shortened those hours, `repeat_time` counts that saving again.
+- **A client's pace also reflects how hard their past texts were,** and not just how they work. If this text is unlike those, the usual pace may be the better guide.
 
 [NOTES.md](NOTES.md) has the finer rules of counting and rounding.
 
@@ -85,6 +108,7 @@ The last row that isn't blank is left out as a row of totals if two or more jobs
 None of these gets a warning.
 - **Subtotals.** Only the last row can be a row of totals. A subtotal counts as a job, and so do the totals below it, which then aren't the sums. So do totals with a note below them, or with an average or a rounded figure. Take such rows out. A last job whose figures happen to be the sums is left out, unless you move it up.
 - **Other names for the pair column.** A column with any other heading, such as `languages`, is ignored, so its pairs are pooled. Head it `pair`.
+- **Other spellings of a client.** Jobs for Alder Ltd aren't Alder's, so that offer has the usual pace. Look for "for them" in its line.
 - **Page numbers and running heads** are counted as text. They join the sentence beside the page break, which can hide a repeat. A blank line between them and the text ends its paragraph, which can get part of a new sentence discounted. So take them out.
 - **Words in scripts without spaces.** Each Chinese or Japanese character is a word. In Thai, Lao, Khmer, Burmese and other such scripts, a run between spaces is one, though it may be a whole sentence. That's so in `count`, and in a fee by the word for a text that isn't refused. It's also so in the time, so the hourly earnings for such a text are right only if your past jobs' words were counted in the same way.
 - **Hyphens at the ends of lines** are taken to be inside their words, which suits well-known. But Ein- und Ausgang, wrapped at its hyphen, loses a word or a space, and a typesetter's trans-lation keeps its hyphen.
@@ -107,12 +131,15 @@ These are proved for every input. Each says where its proof stops.
 
 **Estimates**
 - A count is an estimate just when the client pays for the translation. It's then the source's count, scaled by the history's ratio for what that client counts, and rounded up.
-- A ratio comes from the totals of the past jobs that have both figures, in one language pair. The time is for all of the text's words, at that history's pace. Reading the CSV, and so finding its `pair` column and any row of totals, is only tested.
-- The cell for hourly earnings always has `est.`. A fee, a billed quantity or a count has it just when it's an estimate, and a matching rate just when either of its counts is. Putting the cells under their headings, writing the numbers, and the lines below the tables are only tested, against a model, on every pair of counting rules and on generated offers.
+- A ratio comes from the totals of the past jobs that have both figures, in one language pair. The usual time is for all of the text's words, at that history's pace. Reading the CSV, and so finding its `pair` and `client` columns and any row of totals, is only tested.
+- An offer has its client's pace just when clients were read and two or more of the pair's jobs are theirs and have both figures. Its time is exactly its words, with repeats at its repeat time, at its pace, plus its extra minutes.
+- An offer's extra minutes and repeat time change no count and no fee, and no other offer's hourly earnings.
+- The cells for hourly earnings and for a target's rate always have `est.`. A fee, a billed quantity or a count has it just when it's an estimate, and a matching rate just when either of its counts is, or either offer has its own time. Putting the cells under their headings, writing the numbers, and the lines below the tables are only tested, against a model, on every pair of counting rules and on generated offers.
 
 **Ranking**
-- A ranking has every offer once, with the count, fee and hourly earnings for its own terms. None is above one that pays more per hour, and an offer has a better place just when its fee is higher. That ties keep the file's order is only tested.
-- A client who agrees to a matching rate pays at least the fee that it matches. It's the lowest rate that comes to as much before fees are rounded.
-- A text with a word outside its repeats has something to bill by any rules, and isn't refused as having no words. Billing refuses only a figure that's too large to hold, and a ratio is refused only if it's too large or no job has its figures. That a comparison isn't refused for some other reason is only tested.
+- A ranking has every offer once, with the count, fee, time and hourly earnings for its own terms. None is above one that pays more per hour, and an offer has a better place just when its fee divided by its time is higher. That ties keep the file's order is only tested.
+- A client who agrees to a matching rate pays at least as much per hour as the offer that it matches. It's the lowest rate that does so both before the fees are rounded and after.
+- If a client agrees to the rate for your target, their offer then has at least that much per hour. It's the lowest rate that earns it both before the fee is rounded and after.
+- A text with a word outside its repeats has something to bill by any rules, and isn't refused as having no words. Billing refuses only a figure or a rate that's too large to hold, and a ratio is refused only if it's too large or no job has its figures. That a comparison isn't refused for some other reason is only tested.
 
 The command line, reading the files, refusing RTF, the exit codes and what `count` prints are only tested.
