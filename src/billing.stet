@@ -57,7 +57,7 @@ pub fn fee(rate: OfferedRate, quantity: Quantity) -> Money {
 }
 
 // The rate times the quantity, to the nearest cent, with half a cent rounded up.
-pub spec fn cents_for(rate: OfferedRate, quantity: Quantity) -> Int {
+spec fn cents_for(rate: OfferedRate, quantity: Quantity) -> Int {
   (rate.units * quantity.units + 5_000) / 10_000
 }
 
