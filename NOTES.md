@@ -1,7 +1,7 @@
 # Notes
 
 ## Open questions about the spec
-None.
+- Should a raised fee for a translation say `est.`? The ticket for minimum fees shows a raised fee as `min. 30.00`, and its line with bare figures, but all of its raised fees are for the source. A longer translation could take the fee above the minimum, so rule 4 is kept: the cell is `est. min. 30.00`, and the line has `est.` before what's billed and before the fee.
 
 ## Rules that must always hold
 1. My text is counted by each client's own rules for spaces and hyphens.
@@ -15,6 +15,8 @@ None.
 9. Without `--paragraph-per-line`, a page break in place of a line break inside a paragraph changes no count and no repeat.
 10. If a client agrees to the rate shown for my target, their offer then shows at least that much per hour.
 11. An offer's extra minutes and repeat time never change a count, a fee, or another offer's hourly earnings.
+12. No offer's fee is below its minimum, and a minimum never lowers a fee.
+13. A minimum changes no count, no time, and no other offer's fee or hourly earnings.
 
 ## Other rules
 - A word is a run between spaces, dashes or the Chinese and Japanese marks 。！？、，；and ： that has a letter or a digit. An apostrophe or a slash doesn't split it. Each Chinese or Japanese character is a word.
@@ -34,7 +36,9 @@ None.
 - Pace and growth come from the totals of the past jobs that record both figures, so a long job weighs more. If no job has the figures that an offer needs, the comparison is refused.
 - An estimated count is the source's count by the client's rules, times the growth, rounded up. Its repeats grow in the same way.
 - The billed quantity is rounded up once, after the discount. Hourly earnings are rounded down to a cent, and the time up to a minute.
+- A fee is compared with its minimum after the discount and after it's rounded to cents. One that rounds to the minimum isn't raised.
 - A matching rate, or a rate for the target, is the lowest to four places that pays as much per hour both before fees are rounded to cents and after. It keeps the client's rules, discount, rounding and time, and holds for this text only.
+- A rate to ask of a client leaves out that client's own minimum. The offer that it matches keeps its minimum, and a raised fee is matched as exactly that amount, both before rounding and after.
 - A matching rate is an estimate if either offer's count is, or either has its own time. A rate for the target always is.
 - Offers rank by fee divided by time, compared exactly, so two that show the same hourly earnings may have different places. Equal ones share a place, in the order of the file.
 - A target is written with a decimal point, and no exponent or thousands separator. A third decimal place is refused even if it's 0, since 1.000 may mean a thousand.
