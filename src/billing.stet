@@ -1,9 +1,7 @@
 // Turns a count into what a client is billed. A Decimal's `units` are its last place: hundredths
 // of a quantity, of a percent or of money, and ten-thousandths of a rate.
 import ./document { Count }
-import ./offers { Offer, OfferedRate, PositiveQuantity, Quantity, Rate }
-
-pub type Money = Decimal(2)
+import ./offers { Money, Offer, OfferedRate, PositiveQuantity, Quantity, Rate }
 
 // A figure doesn't fit in 18 digits.
 pub data TooLarge {}

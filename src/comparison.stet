@@ -1,10 +1,10 @@
 // Works out what each offer would pay for one text, and ranks them.
-import ./billing { Money }
+import ./billing
 import ./counting
 import ./document { Count, Document }
 import ./estimates { Work }
 import ./history { History, Ratio }
-import ./offers { Offer, OfferedRate, PositiveQuantity }
+import ./offers { Money, Offer, OfferedRate, PositiveQuantity }
 
 part proofs/comparison
 

@@ -1,9 +1,9 @@
 // Applies her history's ratios to the text in hand.
 import big { Integer }
-import ./billing { Money, TooLarge }
+import ./billing { TooLarge }
 import ./document { Count }
 import ./history { Ratio }
-import ./offers { Minutes, RepeatTime }
+import ./offers { Minutes, Money, RepeatTime }
 
 // Returns the likely count of the translation, whose repeats grow as the rest does.
 pub fn translated_count(source: Count, growth: Ratio) -> Count {

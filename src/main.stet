@@ -2,11 +2,11 @@
 import cli
 import io
 import system
-import ./billing { Money }
+import ./billing
 import ./comparison { Target }
 import ./document { Document }
 import ./history { History }
-import ./offers
+import ./offers { Money }
 import ./report
 
 // Measures a translation job in each client's billing unit, and compares their offers.

@@ -3,6 +3,7 @@ import json { Json }
 import unicode
 import ./counting { CharacterRules, Measure, WordRules }
 
+pub type Money = Decimal(2)
 pub type Rate = Decimal(4)
 pub type Quantity = Decimal(2)  // of billing units
 pub type Percent = Decimal(2)
