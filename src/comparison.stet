@@ -13,6 +13,7 @@ pub data Quote {
   growth: Ratio?,  // what the count was estimated with, if it was
   count: Count,
   quantity: PositiveQuantity,
+  fee_at_rate: Money,  // what the fee would be with no minimum
   fee: Money,
   work: Work,
   hourly: Money,
@@ -135,8 +136,14 @@ fn quote(text: Document, offer: Offer, past: History, usual: Work) -> Quote {
 
   claim if succeeds {
     result.quantity == billing.billed_quantity(result.count, offer)
-      and result.fee == billing.fee(offer.rate, result.quantity)
+      and result.fee_at_rate == billing.fee(offer.rate, result.quantity)
       and result.hourly == result.work.hourly(result.fee)
+  }
+
+  // Only a fee that's below the minimum changes, and it becomes the minimum.
+  claim if succeeds {
+    result.fee
+      == if result.fee_at_rate < offer.minimum_fee { offer.minimum_fee } else { result.fee_at_rate }
   }
 
   // Its time is for the same words as the usual time, on its own terms.
@@ -168,7 +175,8 @@ fn quote(text: Document, offer: Offer, past: History, usual: Work) -> Quote {
   count = if growth is some(ratio) { estimates.translated_count(source, ratio) } else { source }
   quantity = billing.billed_quantity(count, offer)
   prove quantity > 0  // A text with a word has something to bill, by any rules.
-  fee = billing.fee(offer.rate, quantity)
+  fee_at_rate = billing.fee(offer.rate, quantity)
+  fee = max(fee_at_rate, offer.minimum_fee)
 
   clients_pace = past.pace_for(offer.client)
   work = Work {
@@ -179,7 +187,7 @@ fn quote(text: Document, offer: Offer, past: History, usual: Work) -> Quote {
     extra_minutes: offer.extra_minutes,
   }
 
-  Quote { offer, growth, count, quantity, fee, work, hourly: work.hourly(fee) }
+  Quote { offer, growth, count, quantity, fee_at_rate, fee, work, hourly: work.hourly(fee) }
 }
 
 // Extra minutes and a repeat time change no count and no fee.

@@ -23,6 +23,22 @@ test "the highest rate isn't always the best offer" {
     == ["1 split 11.00 110.00", "2 low 10.00 100.00", "2 tied 10.00 100.00", "4 high 7.20 72.00"]
 }
 
+test "a fee below its minimum is raised, and is ranked as it's then paid" {
+  ranked = compared(sample, """
+    [\{"client": "none", "rate": 1, "per": "word", "of": "source"},
+     \{"client": "above", "rate": 1.1, "per": "word", "of": "source", "minimum_fee": 10.99},
+     \{"client": "tied", "rate": 0.1, "per": "word", "of": "source", "minimum_fee": 10},
+     \{"client": "below", "rate": 0.1, "per": "word", "of": "source", "minimum_fee": 12}]
+    """)
+  expect ranked.quotes.map(it => "{ranked.place_of(it)} {it.offer.client} {it.fee} {it.hourly}")
+    == [
+      "1 below 12.00 120.00",
+      "2 above 11.00 110.00",
+      "3 none 10.00 100.00",
+      "3 tied 10.00 100.00",
+    ]
+}
+
 test "a translation is estimated by the ratio that suits the client's rules" {
   ranked = compared(sample, """
     [\{"client": "A", "rate": 1, "per": "character", "of": "translation", "spaces": "ignored"},
@@ -64,6 +80,7 @@ data Terms {
   measure: counting.Measure,
   repeat_discount: offers.Discount,
   bills_whole_units: Bool,
+  minimum_cents: u16,
   repeat_time: offers.RepeatTime,
   extra_minutes: u16,
 }
@@ -78,6 +95,7 @@ fn Terms.offer(self, client: Str) -> Offer {
     unit_size: Int(@unit_size) + 1,
     repeat_discount: @repeat_discount,
     round_up_to: if @bills_whole_units { 1 } else { 0.01 },
+    minimum_fee: Money.units(Int(@minimum_cents)),
     repeat_time: @repeat_time,
     extra_minutes: @extra_minutes,
   }
@@ -109,14 +127,32 @@ test "an offer's time changes no count, no fee and no other quote" (one: Terms, 
   expect after[1] == before[1]
 }
 
+test "a minimum lowers no fee, and changes no count, no time and no other quote" (
+  one: Terms,
+  another: Terms,
+) {
+  text = Document.read(sample, :wrapped)
+  [before, after] = [Terms { ..one, minimum_cents: 0 }, one].map(terms => {
+    compare(text, [terms.offer("A"), another.offer("B")], past()).quotes
+      .sorted_by(it => it.offer.client)
+  }) else panic("there are two")
+
+  expect after[0].fee >= before[0].fee and after[0].fee.units >= one.minimum_cents
+  expect after[0].count == before[0].count and after[0].quantity == before[0].quantity
+  expect after[0].work == before[0].work
+  expect after[1] == before[1]
+}
+
 // Only the rate, the quantity, the fee and the time bear on a matching rate.
 fn billed(rate: OfferedRate, quantity: PositiveQuantity, hundredths: Int = 100) -> Quote {
   plain = compared(sample, `[{"client": "A", "rate": 1, "per": "word", "of": "source"}]`).quotes[0]
+  fee = billing.fee(rate, quantity) catch _ { Money.units(Int.max_value()) }
   Quote {
     ..plain,
     offer: Offer { ..plain.offer, rate },
     quantity,
-    fee: billing.fee(rate, quantity) catch _ { Money.units(Int.max_value()) },
+    fee_at_rate: fee,
+    fee,
     work: Work { ..plain.work, pace: Ratio { source: 10, outcome: hundredths, jobs: 1 } },
   }
 }

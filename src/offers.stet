@@ -12,6 +12,7 @@ pub type OfferedRate = Rate where it > 0
 pub type PositiveQuantity = Quantity where it > 0
 pub type Discount = Percent where 0 <= it <= 100
 pub type RepeatTime = Percent where 0 <= it <= 100
+pub type MinimumFee = Money where it >= 0
 pub type Minutes = Int where it >= 0
 pub type UnitSize = Int where it >= 1
 
@@ -32,6 +33,7 @@ pub data Offer {
   unit_size: UnitSize,  // how many of `measure`'s words or characters make one unit
   repeat_discount: Discount,
   round_up_to: PositiveQuantity,
+  minimum_fee: MinimumFee = 0,
   repeat_time: RepeatTime = 100,  // of the usual time for its words
   extra_minutes: Minutes = 0,
 }
@@ -52,6 +54,7 @@ data Entry {
   hyphens: HyphenRule?,
   repeat_discount: Discount = 0,
   round_up_to: PositiveQuantity = 0.01,
+  minimum_fee: MinimumFee = 0,
   repeat_time: RepeatTime = 100,
   extra_minutes: Minutes = 0,
 }
@@ -86,6 +89,7 @@ pub fn read(text: Str) -> List<Offer> {
 spec fn Entry.says(self, offer: Offer) -> Bool {
   (offer.client, offer.rate, offer.unit, offer.side) == (@client, @rate, @per, @of)
     and (offer.repeat_discount, offer.round_up_to) == (@repeat_discount, @round_up_to)
+    and offer.minimum_fee == @minimum_fee
     and (offer.repeat_time, offer.extra_minutes) == (@repeat_time, @extra_minutes)
     and offer.unit_size == (@characters else @words else if @per == :line { 55 } else { 1 })
     and (if @per is :word | :character { @characters is none and @words is none })
@@ -122,6 +126,7 @@ fn Entry.to_offer(self) -> Offer {
     measure: if is_in_words { :words(@word_rules()) } else { :characters(@character_rules()) },
     repeat_discount: @repeat_discount,
     round_up_to: @round_up_to,
+    minimum_fee: @minimum_fee,
     repeat_time: @repeat_time,
     extra_minutes: @extra_minutes,
   }

@@ -22,6 +22,7 @@ test "a line is 55 characters with spaces and hyphens, unless the client says ot
     unit_size: 55,
     repeat_discount: 0,
     round_up_to: 0.01,
+    minimum_fee: 0,
     repeat_time: 100,
     extra_minutes: 0,
   }
@@ -44,6 +45,8 @@ test "each rule is read" {
 
   timed = offer(`"per": "word", "repeat_time": 12.25, "extra_minutes": 20`)
   expect timed.repeat_time == 12.25 and timed.extra_minutes == 20
+
+  expect offer(`"per": "word", "minimum_fee": 1250.5`).minimum_fee == 1250.50
 }
 
 test "a rule that makes no sense for the unit is refused" {
@@ -72,6 +75,11 @@ test "a value that's out of range is refused by its name" {
     ("repeat_discount", "100.01"),
     ("repeat_discount", "-1"),
     ("round_up_to", "0"),
+    ("minimum_fee", "-1"),
+    ("minimum_fee", "-0.01"),
+    ("minimum_fee", "30.005"),
+    ("minimum_fee", "1e30"),
+    ("minimum_fee", `"thirty"`),
     ("repeat_time", "120"),
     ("repeat_time", "100.01"),
     ("repeat_time", "-0.01"),
