@@ -35,6 +35,9 @@ pub data UncountableWords { client: Text }
 // This is about the count, the quantity and the fee. Hourly earnings are always an estimate.
 pub fn Quote.is_estimate(self) -> Bool { @growth is not none }
 
+// Its minimum is paid, because its rate would pay less.
+pub fn Quote.is_raised(self) -> Bool { @fee_at_rate < @offer.minimum_fee }
+
 pub fn compare(text: Document, offered: [Offer], past: History) -> Comparison {
   // Only a text with no word outside its repeats is refused as having none.
   claim (fails NoWords) == (text.count(counting.plain_words).first == 0)
@@ -233,7 +236,7 @@ pub proof fn places_follow_earnings(compared: Comparison, one: Quote, other: Quo
 }
 
 // Returns the rate to ask of `other`'s client, in their unit and by their rules, to earn as much by
-// the hour as from this quote.
+// the hour as from this quote. Their own minimum plays no part, or any rate at all might do.
 pub fn Quote.match_in(self, other: Quote) -> Match {
   // It's the lowest rate at which she's no worse off, and it's refused only if it's too large.
   claim if succeeds {
@@ -251,10 +254,19 @@ pub fn Quote.match_in(self, other: Quote) -> Match {
   Match {
     rate: billing.lowest_rate(
       other.quantity,
-      other.work.pay_to_match(@work, i128(@offer.rate.units) * @quantity.units),
+      other.work.pay_to_match(@work, @unrounded_fee()),
       other.work.pay_to_match(@work, @fee.units),
     ),
     is_estimate: @is_estimate() or other.is_estimate() or @work.is_own() or other.work.is_own(),
+  }
+}
+
+// It's in ten-thousandths of a cent. A minimum is paid as it stands, with nothing to round.
+fn Quote.unrounded_fee(self) -> i128 {
+  if @is_raised() {
+    i128(@offer.minimum_fee.units) * 10_000
+  } else {
+    i128(@offer.rate.units) * @quantity.units
   }
 }
 
@@ -264,8 +276,15 @@ pub spec fn Quote.has_estimated_terms(self) -> Bool {
 
 // At `rate`, the other pays as much by the hour, both before the fees are rounded and after.
 spec fn Quote.is_matched(self, other: Quote, rate: Int) -> Bool {
+  minimum = @offer.minimum_fee.units
+  wanted = if @fee_at_rate.units < minimum {
+    minimum * 10_000
+  } else {
+    @offer.rate.units * @quantity.units
+  }
+
   amount = rate * other.quantity.units
-  not @work.earns_more(@offer.rate.units * @quantity.units, other.work, amount)
+  not @work.earns_more(wanted, other.work, amount)
     and not @work.earns_more(@fee.units, other.work, (amount + 5_000) / 10_000)
 }
 
@@ -291,6 +310,7 @@ pub proof fn matching_pays(text: Document, past: History, usual: Work, one: Offe
 }
 
 // Returns the rate to ask of this client, in their unit and by their rules, to earn the target.
+// Their minimum plays no part.
 pub fn Quote.rate_for(self, target: Target) -> OfferedRate {
   // It's the lowest rate that earns it, and it's refused only if it's too large.
   claim if succeeds {

@@ -175,3 +175,24 @@ test "a matching rate makes up for the time, before the fees are rounded and aft
   expect billed(0.2002, 20).match_in(billed(1, 20, hundredths: 300)).rate == 0.6006
   expect billed(0.2003, 20).match_in(billed(1, 20, hundredths: 300)).rate == 0.6013
 }
+
+// Each is for the sample's ten words, at the given rate and with the given minimum.
+fn by_word(rate: Str, minimum: Str) -> Quote {
+  terms = "\"rate\": {rate}, \"minimum_fee\": {minimum}"
+  compared(sample, `[{"client": "A", "per": "word", "of": "source", ` + terms + "}]").quotes[0]
+}
+
+test "a raised fee is matched in full, and one that only rounds to its minimum as before" {
+  other = by_word("1", "0")
+  expect by_word("0.1", "30").match_in(other).rate == 3  // 2.9995 would do only once it's rounded.
+  expect by_word("2.9994", "30").match_in(other).rate == 3
+  expect by_word("2.9996", "30").match_in(other).rate == 2.9996
+  expect by_word("3.0004", "30").match_in(other).rate == 3.0004
+}
+
+test "a rate to ask of a client leaves out their minimum" {
+  asked = by_word("0.1", each("0", "1", "4", "30"))
+  expect by_word("0.4", "0").match_in(asked).rate == 0.4
+  expect by_word("0.1", "5").match_in(asked).rate == 0.5
+  expect asked.rate_for(45) == 0.45
+}
