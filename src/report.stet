@@ -58,25 +58,46 @@ spec fn shows(cell: [u8], figure: [u8], is_estimate: Bool) -> Bool {
 fn ranking(compared: Comparison) -> Text {
   header: List<Text> = ["#", "Client", "Per hour", "Fee", "Billed", "Unit", "Rate"]
   rows = compared.quotes.map(quote => ranking_row(compared.place_of(quote), quote))
+  minimums = compared.quotes.filter(quote => quote.is_raised()).map(quote => minimum_line(quote))
   unicode.format_table([header] + rows, [:right, :left, :right, :right, :right, :left, :right])
+    + minimums.join("")
 }
 
 fn ranking_row(place: Int, quote: Quote) -> List<Text> {
   // Hourly earnings are always labeled, and the fee and the quantity if they're estimates.
   claim result.size == 7
     and shows(result[2], quote.hourly.text().with_commas(), true)
-    and shows(result[3], quote.fee.text().with_commas(), quote.is_estimate())
+    and shows(result[3], fee_text(quote), quote.is_estimate())
     and shows(result[4], quote.quantity.text().with_commas(), quote.is_estimate())
 
   [
     "{place}",
     quote.offer.client,
     labeled(quote.hourly.text().with_commas(), true),
-    labeled(quote.fee.text().with_commas(), quote.is_estimate()),
+    labeled(fee_text(quote), quote.is_estimate()),
     labeled(quote.quantity.text().with_commas(), quote.is_estimate()),
     unit_name(quote.offer),
     rate_text(quote.offer.rate),
   ]
+}
+
+fn fee_text(quote: Quote) -> Text {
+  // A fee is marked just when the rate would pay less than the minimum.
+  claim if quote.fee_at_rate < quote.offer.minimum_fee {
+    result.bytes == "min. ".bytes + quote.fee.text().with_commas().bytes
+  } else {
+    result == quote.fee.text().with_commas()
+  }
+
+  figure = quote.fee.text().with_commas()
+  if quote.is_raised() { "min. {figure}" } else { figure }
+}
+
+fn minimum_line(quote: Quote) -> Text {
+  billed = labeled(quote.quantity.text().with_commas(), quote.is_estimate())
+  fee = labeled(quote.fee_at_rate.text().with_commas(), quote.is_estimate())
+  rate = rate_text(quote.offer.rate)
+  "Minimum for {quote.offer.client}: {billed} at {rate} would pay only {fee}.\n"
 }
 
 fn matching_rates(quotes: [Quote]) -> Text {
