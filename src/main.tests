@@ -742,6 +742,7 @@ table Past | theirs: List<Text>          | nobodys: Str | timed: Int | pace: Int
 
 type Percentage = Int where 0 <= it <= 100
 type Hundredths = Int where 0 <= it <= 10_000
+type Cents = Int where 0 <= it <= 100_000
 type Positive = Int where 1 <= it <= 100_000
 
 data Terms {
@@ -753,6 +754,7 @@ data Terms {
   step: Positive = 1,               // in hundredths
   repeat_time: Hundredths? = none,  // of a percent
   extra_minutes: u16? = none,
+  minimum: Cents? = none,
   past: Past = :nothing,
 }
 
@@ -795,7 +797,11 @@ fn Terms.billed(self) -> Int {
 }
 
 fn Terms.fee_at(self, rate: Int) -> Int { (rate * @billed() + 5_000) / 10_000 }
-fn Terms.fee(self) -> Int { @fee_at(@rate) }
+fn Terms.is_raised(self) -> Bool { @minimum is some(cents) and @fee_at(@rate) < cents }
+
+fn Terms.fee(self) -> Int {
+  if @is_raised() { @minimum else 0 } else { @fee_at(@rate) }
+}
 
 // The model's times are whole numbers of these. At 260 words an hour, a word takes 30,000.
 const ticks_a_minute = 130_000
@@ -817,7 +823,7 @@ fn Terms.pays_more(self, other: Terms) -> Bool {
 }
 
 // Searches for the lowest rate that pays as much by the hour as `amount` does in `ticks` before its
-// fee is rounded, and as `fee` does after.
+// fee is rounded, and as `fee` does after. The client is taken to have no minimum.
 fn Terms.lowest_rate(self, amount: Int, fee: Int, ticks: Int) -> Int {
   var too_low = 0, enough = Int.max_value() / 2 / @billed()
   while enough - too_low > 1 {
@@ -842,6 +848,7 @@ fn Bid.entry(self) -> Text {
   if terms.page_size is some(size) { fields.push("\"{terms.counted()}s\": {size}") }
   if terms.repeat_time is some(share) { fields.push("\"repeat_time\": {share}e-2") }
   if terms.extra_minutes is some(extra) { fields.push("\"extra_minutes\": {extra}") }
+  if terms.minimum is some(cents) { fields.push("\"minimum_fee\": {cents}e-2") }
 
   "\{{fields.join(", ")}}"
 }
@@ -856,7 +863,10 @@ fn ranking_cells(ranked: [Bid]) -> List<Text> {
       "{place}",
       bid.client,
       est(decimal(terms.fee() * ticks_an_hour / terms.ticks(), 2), true),
-      est(decimal(terms.fee(), 2), terms.is_translation),
+      est(
+        "{if terms.is_raised() { "min. " } else { "" }}{decimal(terms.fee(), 2)}",
+        terms.is_translation,
+      ),
       est(decimal(terms.billed(), 2), terms.is_translation),
       terms.unit(),
       shown_rate(terms.rate),
@@ -866,6 +876,12 @@ fn ranking_cells(ranked: [Bid]) -> List<Text> {
   cells
 }
 
+fn Bid.minimum_line(self) -> Text {
+  billed = est(decimal(@terms.billed(), 2), @terms.is_translation)
+  only = est(decimal(@terms.fee_at(@terms.rate), 2), @terms.is_translation)
+  "Minimum for {@client}: {billed} at {shown_rate(@terms.rate)} would pay only {only}."
+}
+
 fn matching_cells(ranked: [Bid]) -> List<Text> {
   var cells = ranked.map(bid => "{bid.client}, per")
   cells.push("To match")
@@ -873,8 +889,9 @@ fn matching_cells(ranked: [Bid]) -> List<Text> {
   for bid in ranked {
     cells.push(bid.client)
     terms = bid.terms
+    amount = if terms.is_raised() { terms.fee() * 10_000 } else { terms.rate * terms.billed() }
     for other in ranked {
-      rate = other.terms.lowest_rate(terms.rate * terms.billed(), terms.fee(), terms.ticks())
+      rate = other.terms.lowest_rate(amount, terms.fee(), terms.ticks())
       is_estimate = [terms, other.terms].any(it => it.is_translation or it.has_own_time())
       cells.push(if other == bid { "-" } else { est(shown_rate(rate), is_estimate) })
     }
@@ -981,6 +998,7 @@ fn expect_model(offered: [Terms], is_by_client: Bool = false, target: Positive? 
   ranked = bids.sorted_by(bid => bids.count(other => other.terms.pays_more(bid.terms)))
   var cells: List<Text> = ["Offers by estimated earnings per working hour"]
   cells.append(ranking_cells(ranked))
+  cells.append(ranked.filter(bid => bid.terms.is_raised()).map(bid => bid.minimum_line()))
   cells.push("Rates that would earn the same")
   cells.append(matching_cells(ranked))
   if target is some(cents) { cells.append(target_cells(ranked, cents)) }
@@ -1014,6 +1032,23 @@ test "every figure and label is the model's, for each kind of time" with scenari
         is_by_client: true,
         target: 100_000,
       )
+    }
+  })
+}
+
+test "every figure and label is the model's, for minimums around the fee" with scenarios {
+  // At these rates the source's fee is rounded up from half a cent, rounded down, and exact.
+  plain = Terms {
+    rules: :joined,
+    is_translation: each(false, true),
+    rate: each<Positive>(1_250, 1_249, 1_000),
+  }
+
+  fee = plain.fee()
+  other = Terms { rules: :full, is_translation: false, minimum: 1_000, extra_minutes: 20 }
+  with_tool(() => {
+    for cents in [0, fee - 1, fee, fee + 1, 100_000] {
+      expect_model([Terms { ..plain, minimum: cents }, plain, other], target: 4_500)
     }
   })
 }
