@@ -80,6 +80,13 @@ pub fn compare(text: Document, offered: [Offer], past: History) -> Comparison {
     }
   }
 
+  // She's never shown less than a client's minimum, nor less than their rate would pay.
+  claim if succeeds {
+    every each in result.quotes {
+      each.fee >= each.offer.minimum_fee and each.fee >= billing.fee(each.offer.rate, each.quantity)
+    }
+  }
+
   // No offer is above one that pays more by the hour, either exactly or as it's shown.
   claim if succeeds {
     every below in 0..result.quotes.size {
@@ -211,6 +218,19 @@ pub proof fn time_is_not_billed(
   }
 }
 
+// A minimum changes no count and no time, and lowers no fee. It changes a fee only if that's below
+// it.
+pub proof fn minimum_only_raises(text: Document, past: History, usual: Work, offer: Offer) {
+  require text.has_new_word()
+
+  claim if quote(text, Offer { ..offer, minimum_fee: 0 }, past, usual) returns plain
+      and quote(text, offer, past, usual) returns quoted {
+    (quoted.count, quoted.quantity, quoted.work) == (plain.count, plain.quantity, plain.work)
+      and quoted.fee >= plain.fee
+      and (if plain.fee >= offer.minimum_fee { quoted.fee == plain.fee })
+  }
+}
+
 spec fn Quote.earns_more(self, other: Quote) -> Bool {
   opaque
 
@@ -302,6 +322,17 @@ pub proof fn matching_pays(text: Document, past: History, usual: Work, one: Offe
 
   prove every a: Quote {
     every b: Quote {
+      if b.fee >= b.fee_at_rate
+          and not a.work.earns_more(a.fee.units, b.work, b.fee_at_rate.units) {
+        not a.earns_more(b)
+      }
+    }
+  } by {
+    raising_keeps_a_match(a, b)
+  }
+
+  prove every a: Quote {
+    every b: Quote {
       if a.shows_earnings() and b.shows_earnings() and not b.earns_more(a) { a.hourly >= b.hourly }
     }
   } by {
@@ -344,5 +375,33 @@ pub proof fn target_is_met(
       and offered.rate_for(target) returns asked
       and quote(text, Offer { ..offer, rate: asked }, past, usual) returns agreed {
     agreed.hourly >= target
+  }
+
+  prove every a: Quote {
+    if a.shows_earnings()
+        and a.fee >= a.fee_at_rate
+        and a.fee_at_rate.units * a.work.ticks_per_hour() >= target.units * a.work.ticks() {
+      a.hourly >= target
+    }
+  } by {
+    raising_keeps_a_target(a, target)
+  }
+}
+
+// A rate to ask of a client is the one that she'd ask if they had no minimum.
+pub proof fn asking_ignores_minimum(
+  text: Document,
+  past: History,
+  usual: Work,
+  offer: Offer,
+  wanted: Quote,
+  target: Target,
+) {
+  require text.has_new_word()
+
+  claim if quote(text, Offer { ..offer, minimum_fee: 0 }, past, usual) returns plain
+      and quote(text, offer, past, usual) returns quoted {
+    (if wanted.match_in(plain) returns asked { wanted.match_in(quoted) == asked })
+      and (if plain.rate_for(target) returns asked { quoted.rate_for(target) == asked })
   }
 }

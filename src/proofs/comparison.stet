@@ -77,3 +77,32 @@ proof fn fee_fits_if_matched(wanted: Quote, other: Quote) {
   cents = (Int.max_value() * other.quantity.units + 5_000) / 10_000
   mul_monotonic(cents, i128.max_value(), other.work.ticks_per_hour() * wanted.work.ticks())
 }
+
+// What's enough at the client's rate is still enough if their minimum raises it.
+proof fn raising_keeps_a_match(wanted: Quote, agreed: Quote) {
+  claim if agreed.fee >= agreed.fee_at_rate
+      and not wanted.work.earns_more(wanted.fee.units, agreed.work, agreed.fee_at_rate.units) {
+    not wanted.earns_more(agreed)
+  }
+
+  if agreed.fee >= agreed.fee_at_rate {
+    mul_monotonic(
+      agreed.fee_at_rate.units,
+      agreed.fee.units,
+      agreed.work.ticks_per_hour() * wanted.work.ticks(),
+    )
+  }
+}
+
+proof fn raising_keeps_a_target(agreed: Quote, target: Target) {
+  claim if agreed.shows_earnings()
+      and agreed.fee >= agreed.fee_at_rate
+      and agreed.fee_at_rate.units * agreed.work.ticks_per_hour()
+        >= target.units * agreed.work.ticks() {
+    agreed.hourly >= target
+  }
+
+  if agreed.fee >= agreed.fee_at_rate {
+    mul_monotonic(agreed.fee_at_rate.units, agreed.fee.units, agreed.work.ticks_per_hour())
+  }
+}
