@@ -383,8 +383,6 @@ pub proof fn target_is_met(
         and a.fee_at_rate.units * a.work.ticks_per_hour() >= target.units * a.work.ticks() {
       a.hourly >= target
     }
-  } by {
-    raising_keeps_a_target(a, target)
   }
 }
 

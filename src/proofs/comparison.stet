@@ -84,25 +84,4 @@ proof fn raising_keeps_a_match(wanted: Quote, agreed: Quote) {
       and not wanted.work.earns_more(wanted.fee.units, agreed.work, agreed.fee_at_rate.units) {
     not wanted.earns_more(agreed)
   }
-
-  if agreed.fee >= agreed.fee_at_rate {
-    mul_monotonic(
-      agreed.fee_at_rate.units,
-      agreed.fee.units,
-      agreed.work.ticks_per_hour() * wanted.work.ticks(),
-    )
-  }
-}
-
-proof fn raising_keeps_a_target(agreed: Quote, target: Target) {
-  claim if agreed.shows_earnings()
-      and agreed.fee >= agreed.fee_at_rate
-      and agreed.fee_at_rate.units * agreed.work.ticks_per_hour()
-        >= target.units * agreed.work.ticks() {
-    agreed.hourly >= target
-  }
-
-  if agreed.fee >= agreed.fee_at_rate {
-    mul_monotonic(agreed.fee_at_rate.units, agreed.fee.units, agreed.work.ticks_per_hour())
-  }
 }
