@@ -51,3 +51,17 @@ grep -qx '2 B est. 24.99 100,000.00 1,000,000.00 source word 0.10' squeezed
 grep -qx 'A source word est. 0.06' squeezed
 grep -qx 'B source word est. 0.2001' squeezed
 grep -q '^Time for A: est. 1,200 h 00 min, at 500 an hour, as in 100,000 past jobs for them' out
+
+# The million words again, with a minimum on each side of the fee.
+cat > offers <<'END'
+[{"client": "A", "rate": 0.1, "per": "word", "of": "source", "minimum_fee": 99999.99},
+ {"client": "B", "rate": 0.1, "per": "word", "of": "source", "minimum_fee": 250000}]
+END
+"$PROGRAM" compare book --offers offers --history jobs --target 50 > out
+tr -s ' ' < out > squeezed
+grep -qx '1 B est. 62.50 min. 250,000.00 1,000,000.00 source word 0.10' squeezed
+grep -qx '2 A est. 25.00 100,000.00 1,000,000.00 source word 0.10' squeezed
+grep -qx 'Minimum for B: 1,000,000.00 at 0.10 would pay only 100,000.00.' out
+grep -qx 'B - 0.25' squeezed
+grep -qx 'A 0.10 -' squeezed
+grep -qx 'B source word est. 0.20' squeezed
