@@ -73,8 +73,23 @@ Thai, Lao, Khmer and Burmese have no spaces between words. If more than half of 
 | `hyphens` | For words, `join` (well-known is one) or `split` (it's two). For characters, `counted` or `ignored` | `join`, `counted` |
 | `repeat_discount` | The percentage taken off a sentence after its first appearance | 0 |
 | `round_up_to` | 1 if a started unit is billed in full, 0.5 for half pages, and so on | 0.01 |
+| `minimum_fee` | [The least that they pay for a job](#minimum-fees), from 0, with up to two decimal places | 0 |
 | `extra_minutes` | Fixed time for the job, such as in their portal, in whole minutes | 0 |
 | `repeat_time` | The percentage of the usual time that a repeat takes with their tools, from 0 to 100, with up to two decimal places | 100 |
+
+## Minimum fees
+A fee is first worked out from the rate, with the discount for repeats, and rounded to cents. If that's below the offer's `minimum_fee`, it's raised to the minimum, and the hourly earnings and the ranking follow. A raised fee is marked `min.`, and gets a line under the ranking. With `"minimum_fee": 30` for Birke, the example begins:
+
+    Offers by estimated earnings per working hour
+    #  Client    Per hour         Fee     Billed  Unit              Rate
+    1  Birke   est. 57.18  min. 30.00      16.00  source line       1.35
+    2  Alder   est. 44.58       23.39     146.20  source word       0.16
+    3  Cedro   est. 39.79  est. 20.88  est. 0.58  translated page  36.00
+    Minimum for Birke: 16.00 at 1.35 would pay only 21.60.
+
+If the client pays for the translation, a raised fee is still an estimate, since a longer translation could take it above the minimum. It's shown as `est. min. 30.00`, and its line has `est.` before what's billed and before the fee.
+
+A rate to ask of a client, to match another offer or to earn your target, is worked out as if that client had no minimum. So it's a rate that you can quote, even where their minimum alone would be enough. The offer that's being matched keeps its minimum: to match Birke here, ask Alder for 0.2052 a word, which pays 30.00.
 
 ## The history
 It's a CSV file with a row for each past job, as in [example/jobs.csv](example/jobs.csv). Leave blank what you didn't record, and don't use thousands separators. If semicolons separate the cells, write hours with a decimal comma. Other columns are ignored.
@@ -118,7 +133,7 @@ None of these gets a warning.
 These are proved for every input. Each says where its proof stops.
 
 **Counting**
-- An offer has the rate and the rules that its entry in the offers file gives. Decoding the JSON, and that a good file is accepted, are only tested.
+- An offer has the rate, the minimum and the rules that its entry in the offers file gives. Decoding the JSON, and that a good file is accepted, are only tested.
 - A word count follows the client's rule for hyphens. Splitting at hyphens never gives fewer words than joining, and adds at most one for each hyphen. A character count leaves out just the spaces and hyphens that the client's rules do. Telling what is one character, and which are letters, spaces and hyphens, is only tested.
 - If a text is found to be mostly Thai, Lao, Khmer or Burmese, no offer that counts words is ranked. A comparison is refused for its script only then, and only if it has such an offer. Finding that most letters are in those scripts, and naming the first such client, are only tested.
 - The sentences are exactly the text's paragraphs, with nothing lost or doubled, and each is counted once, as it was written. Finding the paragraphs is only tested, and so is that a page break counts as a line break.
@@ -126,8 +141,14 @@ These are proved for every input. Each says where its proof stops.
 
 **Repeats**
 - A sentence is a repeat only if one with the same wording came before it, and then it always is. Its wording comes from that sentence alone. That a wording ignores just spacing and the encoding of accents is only tested.
-- Every first appearance is billed in full, and repeats at the client's discount, rounded up to the client's step. The fee is that times the rate, to the nearest cent.
+- Every first appearance is billed in full, and repeats at the client's discount, rounded up to the client's step. The fee is that times the rate, to the nearest cent, or the offer's minimum if that's more.
 - Finding where sentences end is only tested. It's a heuristic, which an unusual abbreviation or a name such as Yahoo! can fool. Part of a new sentence may then be discounted, so look at `--repeats` if it matters.
+
+**Minimum fees**
+- No offer's fee is below its minimum, and a minimum never lowers a fee. A fee that's equal to it or above isn't changed.
+- A minimum changes no count, no billed quantity, no time, and no other offer's fee or hourly earnings.
+- A matching rate, or a rate for your target, is the same as if the client that you'd ask had no minimum.
+- A fee's cell has `min.` just when the fee was raised. The lines under the ranking, with their `est.` labels and their order, are only tested, against a model.
 
 **Estimates**
 - A count is an estimate just when the client pays for the translation. It's then the source's count, scaled by the history's ratio for what that client counts, and rounded up.
@@ -138,8 +159,8 @@ These are proved for every input. Each says where its proof stops.
 
 **Ranking**
 - A ranking has every offer once, with the count, fee, time and hourly earnings for its own terms. None is above one that pays more per hour, and an offer has a better place just when its fee divided by its time is higher. That ties keep the file's order is only tested.
-- A client who agrees to a matching rate pays at least as much per hour as the offer that it matches. It's the lowest rate that does so both before the fees are rounded and after.
-- If a client agrees to the rate for your target, their offer then has at least that much per hour. It's the lowest rate that earns it both before the fee is rounded and after.
+- A client who agrees to a matching rate pays at least as much per hour as the offer that it matches. It's the lowest rate that does so, without that client's minimum, both before the fees are rounded and after.
+- If a client agrees to the rate for your target, their offer then has at least that much per hour. It's the lowest rate that earns it, without their minimum, both before the fee is rounded and after.
 - A text with a word outside its repeats has something to bill by any rules, and isn't refused as having no words. Billing refuses only a figure or a rate that's too large to hold, and a ratio is refused only if it's too large or no job has its figures. That a comparison isn't refused for some other reason is only tested.
 
 The command line, reading the files, refusing RTF, the exit codes and what `count` prints are only tested.
