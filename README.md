@@ -130,37 +130,47 @@ None of these gets a warning.
 - **Markup.** HTML, and any other markup but RTF, is counted as it stands, with its tags.
 
 ## What's proved, and what's tested
-These are proved for every input. Each says where its proof stops.
+The rules below are proved for every input. Two gaps apply to all of them:
+- **Reading is only tested.** That covers the command line, the exit codes, refusing RTF, decoding the JSON, and reading the CSV, which includes finding its `pair` and `client` columns and any row of totals.
+- **Printing is only tested,** apart from the labels that are named below. That covers the order of the rows, putting each figure in its cell and writing it out, the lines below the tables with their `est.` labels, and all that `count` prints. The comparison is checked against a model, on every pair of counting rules and on generated offers.
 
 **Counting**
-- An offer has the rate, the minimum and the rules that its entry in the offers file gives. Decoding the JSON, and that a good file is accepted, are only tested.
+- An offer has the rate, the minimum and the rules that its entry in the offers file gives.
 - A word count follows the client's rule for hyphens. Splitting at hyphens never gives fewer words than joining, and adds at most one for each hyphen. A character count leaves out just the spaces and hyphens that the client's rules do. Telling what is one character, and which are letters, spaces and hyphens, is only tested.
 - If a text is found to be mostly Thai, Lao, Khmer or Burmese, no offer that counts words is ranked. A comparison is refused for its script only then, and only if it has such an offer. Finding that most letters are in those scripts, and naming the first such client, are only tested.
-- The sentences are exactly the text's paragraphs, with nothing lost or doubled, and each is counted once, as it was written. Finding the paragraphs is only tested, and so is that a page break counts as a line break.
-- If a paragraph is cut only between characters and between words, its sentences' counts add up to its own. That it's always cut there is only tested, on generated texts.
+- Cutting a paragraph into sentences loses nothing and doubles nothing, and each sentence is counted once. Finding the paragraphs is only tested, which includes how line breaks, page breaks and invisible characters count.
+- A paragraph's sentences add up to its own count, as long as each cut comes after a space or a Chinese or Japanese stop, and not inside a character. That the cuts always do is only tested.
 
 **Repeats**
-- A sentence is a repeat only if one with the same wording came before it, and then it always is. Its wording comes from that sentence alone. That a wording ignores just spacing and the encoding of accents is only tested.
-- Every first appearance is billed in full, and repeats at the client's discount, rounded up to the client's step. The fee is that times the rate, to the nearest cent, or the offer's minimum if that's more.
-- Finding where sentences end is only tested. It's a heuristic, which an unusual abbreviation or a name such as Yahoo! can fool. Part of a new sentence may then be discounted, so look at `--repeats` if it matters.
+- A sentence is a repeat just when one with the same wording came before it. That only spacing and the encoding of accents are ignored in comparing them is only tested.
+- A sentence's first appearance is billed in full, and its repeats at the client's discount. The total is rounded up to the client's step. The fee is that times the rate, to the nearest cent, or the offer's minimum if that's more.
+- Both rules depend on where sentences end. Finding that is only tested, and it can go wrong either way, so look at `--repeats` if a client discounts them.
+  - A false end can get new text discounted, so the fee shown is too low. It happens after a name such as Yahoo!, and after some common abbreviations, such as max. or Dr. med.
+  - A missed end can hide a repeat, so the fee shown is too high. It happens after a short word with a capital, such as Tür or PDF, and before a digit. Inside a paragraph, it also happens in Georgian, and at some other scripts' full stops, such as the Japanese ． and the Armenian ։.
 
 **Minimum fees**
 - No offer's fee is below its minimum, and a minimum never lowers a fee. A fee that's equal to it or above isn't changed.
 - A minimum changes no count, no billed quantity, no time, and no other offer's fee or hourly earnings.
 - A matching rate, or a rate for your target, is the same as if the client that you'd ask had no minimum.
-- A fee's cell has `min.` just when the fee was raised. The lines under the ranking, with their `est.` labels and their order, are only tested, against a model.
+- A fee has `min.` just when it was raised.
 
 **Estimates**
-- A count is an estimate just when the client pays for the translation. It's then the source's count, scaled by the history's ratio for what that client counts, and rounded up.
-- A ratio comes from the totals of the past jobs that have both figures, in one language pair. The usual time is for all of the text's words, at that history's pace. Reading the CSV, and so finding its `pair` and `client` columns and any row of totals, is only tested.
-- An offer has its client's pace just when clients were read and two or more of the pair's jobs are theirs and have both figures. Its time is exactly its words, with repeats at its repeat time, at its pace, plus its extra minutes.
+- A count is an estimate just when the client pays for the translation. It's then the source's count by their rules, times the history's ratio, rounded up. That ratio is for words, or for characters with or without spaces, whichever they count. Their rule for hyphens doesn't change it.
+- A ratio or a pace comes from the totals of the past jobs that have both figures, in one language pair. The usual time is for all of the text's words, at that pair's pace.
+- With `--pace-by-client`, an offer has its client's pace just when two or more of the pair's jobs are theirs and have both figures. Which spellings count as one client, or one pair, is only tested.
+- An offer's time is exactly its words, with repeats at its repeat time, at its pace, plus its extra minutes.
 - An offer's extra minutes and repeat time change no count and no fee, and no other offer's hourly earnings.
-- The cells for hourly earnings and for a target's rate always have `est.`. A fee, a billed quantity or a count has it just when it's an estimate, and a matching rate just when either of its counts is, or either offer has its own time. Putting the cells under their headings, writing the numbers, and the lines below the tables are only tested, against a model, on every pair of counting rules and on generated offers.
+- In the tables, hourly earnings and a rate for your target always have `est.`. A fee, a billed quantity or a count has it just when it's an estimate. A matching rate has it just when either offer's count is an estimate, or either has its own time.
 
-**Ranking**
+**Ranking and rates**
+
+Pay per hour here means the estimate. The real job may take longer, or come out at another length.
 - A ranking has every offer once, with the count, fee, time and hourly earnings for its own terms. None is above one that pays more per hour, and an offer has a better place just when its fee divided by its time is higher. That ties keep the file's order is only tested.
-- A client who agrees to a matching rate pays at least as much per hour as the offer that it matches. It's the lowest rate that does so, without that client's minimum, both before the fees are rounded and after.
-- If a client agrees to the rate for your target, their offer then has at least that much per hour. It's the lowest rate that earns it, without their minimum, both before the fee is rounded and after.
-- A text with a word outside its repeats has something to bill by any rules, and isn't refused as having no words. Billing refuses only a figure or a rate that's too large to hold, and a ratio is refused only if it's too large or no job has its figures. That a comparison isn't refused for some other reason is only tested.
+- A client who agrees to a matching rate pays at least as much per hour as the offer that it matches.
+- A client who agrees to the rate for your target pays at least that much per hour.
+- Each of those rates is the lowest, to four places, that's enough both before fees are rounded to cents and after, without the help of that client's minimum.
 
-The command line, reading the files, refusing RTF, the exit codes and what `count` prints are only tested.
+**Refusals**
+- A text with a word outside its repeats has something to bill by any rules, and isn't refused as having no words.
+- A fee or a rate is refused only if it's too large to hold. A ratio is refused only if it's too large, or no job has its figures.
+- That good files aren't refused for some other reason is only tested.
