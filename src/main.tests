@@ -1,4 +1,5 @@
 // These tests run the real main on a simulated machine.
+import unicode
 import server/scenarios { CommandResult, run_command, write_file }
 
 fn with_tool(scene: fn()) { scenarios.run(main, autostart: false, scene) }
@@ -701,6 +702,46 @@ test "minimums reorder the example, and a translation's is still an estimate" wi
       Alder        est. 40.3311       1.4620            -
       """)
   })
+}
+
+// Returns the fees in the order of the ranking. A pays nothing for repeats, B has no discount, and
+// C pays by the character, with half off for repeats.
+fn fees_for(text: Str) -> Text {
+  write_file("text", text)
+  write_file("jobs", "source_words,hours\n1000,4\n")
+  write_file(
+    "offers",
+    `
+      [{"client": "A", "rate": 0.2, "per": "word", "of": "source", "repeat_discount": 100},
+       {"client": "B", "rate": 0.15, "per": "word", "of": "source"},
+       {"client": "C", "rate": 0.03, "per": "character", "of": "source", "repeat_discount": 50}]
+      `,
+  )
+
+  output = run_compare().stdout
+  fees = output.lines()[2..5].map(row => {
+    [_, client, _, _, fee, ..] = unicode.words(row) else panic("a row of the ranking has a fee")
+    "{client} {fee}"
+  })
+
+  fees.join(", ")
+}
+
+// Returns a paragraph that has the sentence several times.
+fn copies(sentence: Str, times: Size) -> Text { "{sentence} ".repeat(times) + "\n\n" }
+
+test "French quotes don't hide repeats" with scenarios {
+  text = copies("Cliquez sur « Enregistrer ».", 3)
+    + copies("«\u{a0}Fermez la porte.\u{a0}»", 3)
+    + copies("Cliquez sur «\u{202f}OK\u{202f}».", 2)
+  with_tool(() => { expect fees_for(text) == "C 3.86, B 3.60, A 1.80" })
+}
+
+test "signs before a full stop don't hide repeats" with scenarios {
+  text = copies("Der Versand kostet 1250 €.", 3)
+    + copies("La remise est de 20\u{a0}%.", 2)
+    + copies("The discount is 20%.", 2)
+  with_tool(() => { expect fees_for(text) == "B 4.50, C 3.56, A 2.60" })
 }
 
 // The rest of this file checks `compare` against a model that shares no code with it.
