@@ -100,6 +100,89 @@ test "an ordinary word ends a sentence, whatever is joined to it" {
   expect words("Go on.\n\nNow {last}. Go on.").repeated == 2
 }
 
+// Three copies on one line are one sentence, which is repeated twice.
+fn expect_copies_found(sentence: Str, gap: Str = " ") {
+  text = Document.read("{sentence}{gap}".repeat(3), :wrapped)
+  expect text.repeats() == Map.of_pairs([(wording_of(sentence), 2)])
+}
+
+const quotes: List<(Text, Text)> = [
+  ("«", "»"),
+  ("‹", "›"),
+  ("“", "”"),
+  ("‘", "’"),
+  ("„", "“"),
+  (`"`, `"`),
+  ("「", "」"),
+]
+
+const gaps: List<Text> = ["", " ", "\u{a0}", "\u{202f}"]
+
+test "a full stop after a closing quote ends a sentence, whatever is in the quote" {
+  (open, close) = each(quotes)
+  for last in short_forms + ["OK", "Enregistrer", "etc.", "why?", "20 %"] {
+    for gap in gaps {
+      expect_copies_found("Then {open}{gap}{last}{gap}{close}.")
+      expect_copies_found("Then (see {open}{gap}{last}{gap}{close}).")
+    }
+  }
+}
+
+test "a full stop after a sign ends a sentence, whatever is before the sign" {
+  sign = each("€", "$", "£", "₹", "%", "‰", "％", "٪", "°", "+", "#", "®", "™\u{fe0f}")
+  for last in short_forms + ["1250", "12.50", "Bluetooth"] {
+    for gap in gaps {
+      expect_copies_found("Then {last}{gap}{sign}.")
+      expect_copies_found("Then (or {last}{gap}{sign}).")
+      expect_copies_found("Then “{last}{gap}{sign}.”")
+    }
+  }
+}
+
+test "a quoted sentence ends after its closing quote, however the quote is spaced" {
+  (open, close) = each(quotes)
+  for before in gaps {
+    for after in gaps {
+      expect_copies_found("{open}{before}Close the lid.{after}{close}")
+    }
+  }
+}
+
+fn unspaced_sentences(text: Str) -> List<Text> {
+  sentences_in(text, :wrapped).map(sentence => unicode.words(sentence).join(""))
+}
+
+test "a space before a closing quote never changes where a sentence ends" {
+  (open, close) = each(quotes + [("'", "'")])
+  for last in ["lid", "lid.", "Dr.", "lid...", "lid?", "lid !", "lid.)", "雨。"] {
+    for after in [" Ann", " she", ", Ann", ". Ann", "... Ann", ") Ann", "? Ann", " {open}Ann"] {
+      unspaced = unspaced_sentences("Then {open}the {last}{close}{after} left.")
+      for gap in gaps {
+        expect unspaced_sentences("Then {open}the {last}{gap}{close}{after} left.") == unspaced
+      }
+    }
+  }
+}
+
+test "a stop near a quote, a bracket or a sign that ends nothing gets no new text discounted" {
+  expect_new_then_repeated(
+    each(
+      "Then (Dr).",
+      "Then (12).",
+      "Then « Dr. »",
+      "Then « OK »...",
+      "Then 20 %...",
+      "Then « OK ».\u{a0}Mr",
+      `Then type "."`,
+      "Then type («.»)",
+      "Then type « . »",
+      "Then 12. §.",
+      `Then a 5" disk? "`,
+      `Then a 5" disk is "why ? "`,
+    )
+  )
+}
+
 // Spellings with the same number are the same to a reader, and the others only look alike.
 table Spelling | text: Str     | number: Int {
   composed     | "café"        | 0
