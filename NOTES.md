@@ -27,6 +27,8 @@
 - A line break isn't a space after a word's hyphen, or inside Chinese or Japanese text, with its quotes and dashes. Between that and a Latin word or a digit it is one, except beside 。！？、，；or ：.
 - Several page breaks with only blank lines between them are one line break. A paragraph separator (U+2029) ends a paragraph, even beside a page break.
 - A sentence ends with its paragraph, or at a stop, question mark or exclamation mark before a letter that isn't lower case. It doesn't end at 、，；or ：, or after what may be an abbreviation (which includes any word of up to four letters that begins with a capital, such as Ann or PDF), an initial, an ordinal (up to three digits, or Roman), an ellipsis, or a quoted question or exclamation. Those count even at the end of a longer word, as in ex-Gov., though not in E-Mail or isn't. A no-break space after a stop also keeps it going, and so does an accent on the stop or on its space.
+- A full stop after a closing quote, or after a sign, is no abbreviation's or ordinal's, even with a closing bracket between, as in (20%). A sign is a currency's, a percent or per mille sign, #, a prime, or a symbol such as +, ° or ®. A bracket alone changes nothing, so (PDF). goes on, and so does a stop that's quoted by itself.
+- A space before a closing quote or a sign doesn't change where a sentence ends. After a stop and a space, a " that stands alone closes a quote if one is open, and so does a “ after „. A « there always opens one.
 - Sentences are matched, not paragraphs. Two are the same if they have the same letters, case and punctuation. The size or kind of a space, and the encoding of accents, don't make them different.
 - An offer's time is the words outside repeats, plus its `repeat_time` percent of those inside, at its pace, plus its `extra_minutes`. Words are as `count` gives them, whatever the client's rules. The time is rounded only for showing.
 - With `--pace-by-client`, an offer has its client's pace if two or more of the chosen pair's jobs are theirs and have both source words and hours. Names match as pairs do, whatever their case, the spaces around them and the encoding of accents. The usual pace, and all lengths, come from all of the pair's jobs.

@@ -14,6 +14,10 @@ const abbreviations: List<Text> = [
 // What follows the apostrophe in isn't or Ann's, which would otherwise pass for a short form.
 const contractions: List<Text> = ["d", "ll", "m", "s", "t"]
 
+// These name the mark, as in: Type "." First.
+const quoted_stops: List<Text> = [`"."`, "'.'", "“.”", "‘.’", "”.”", "«.»", "».«", "‹.›"]
+const brackets = ascii_set("()[]")
+
 // Each sentence keeps the spaces that follow it, so together they are the whole paragraph.
 pub fn sentences_of(paragraph: Str) -> List<Text> {
   claim result.join("") == paragraph
@@ -23,7 +27,10 @@ pub fn sentences_of(paragraph: Str) -> List<Text> {
   for at, piece in pieces {
     invariant sentences.join("") + sentence == pieces[..at].join("")
 
-    if surely_ends(previous) and surely_begins(piece) { sentences.push(replace(edit sentence, "")) }
+    if surely_ends(previous, next: piece) and surely_begins(piece) {
+      sentences.push(replace(edit sentence, ""))
+    }
+
     sentence.add(piece)
     previous = piece
   }
@@ -34,24 +41,31 @@ pub fn sentences_of(paragraph: Str) -> List<Text> {
 }
 
 // A wide stop, as in Chinese and Japanese, needs no space after it.
-type Position = in_text | after_stop | after_wide_stop | after_stop_and_space
+type Position =
+  | in_text
+  | after_stop
+  | after_wide_stop
+  | after_stop_and_space
+  | after_wide_stop_and_space
 
 // Splits wherever a sentence might end: after a stop, any closing quotes or brackets, and spaces.
 fn split_after_stops(paragraph: Str) -> List<Str> {
   claim result.join("") == paragraph
 
   var pieces = List<Str>(), start = 0, position = Position.in_text
+  var awaited: Char? = none
   for (at, c) in unicode.char_indices(paragraph) {
     invariant 0 <= start <= paragraph.size and pieces.join("") == paragraph.bytes[..start]
 
-    next = position.after(c)
-    is_past_stop = next == :in_text and position is :after_wide_stop | :after_stop_and_space
+    next = position.after(c, paragraph[at..], awaited)
+    is_past_stop = next == :in_text and position is not :in_text | :after_stop
     if is_past_stop and is_clean_cut(paragraph, at) {
       pieces.push(paragraph[start..at])
       start = at
     }
 
     position = next
+    awaited = awaited_after(c, awaited)
   }
 
   pieces.push(paragraph[start..])
@@ -65,21 +79,62 @@ fn is_clean_cut(paragraph: Str, at: Int) -> Bool {
   last.char_count() == 1 and unicode.grapheme_start(paragraph, at) == at
 }
 
-fn Position.after(self, c: Char) -> Position {
+// The rest of the paragraph begins with c.
+fn Position.after(self, c: Char, rest: Str, awaited: Char?) -> Position {
   if is_wide_stop(c) { return :after_wide_stop }
   if is_stop(c) { return :after_stop }
-  if c.is_space() and self != :in_text { return :after_stop_and_space }
 
   match self {
-    // German closes a quote with the marks that open one in English and French.
-    :after_stop if may_close(c) or unicode.category(c) == :initial_punctuation => :after_stop
-    :after_wide_stop if may_close(c) => :after_wide_stop
+    :after_stop | :after_stop_and_space if c.is_space() => :after_stop_and_space
+    :after_wide_stop | :after_wide_stop_and_space if c.is_space() => :after_wide_stop_and_space
+    :after_stop if may_close(c) or is_quote(c) => :after_stop
+    :after_wide_stop if may_close(c) or c == awaited => :after_wide_stop
+    :after_stop_and_space if closes_alone(c, rest, awaited) => :after_stop
+    :after_wide_stop_and_space if is_closing_quote(c) or closes_alone(c, rest, awaited) =>
+      :after_wide_stop
     else => :in_text
   }
 }
 
+// French has a space before a closing quote. The same mark opens one if it's joined to a word.
+fn closes_alone(c: Char, rest: Str, awaited: Char?) -> Bool {
+  (is_closing_quote(c) or c == '\'' or c == awaited) and not begins_with_word(rest)
+}
+
+// A straight quote or “ may open or close. Returns the one that would now close a quote.
+fn awaited_after(c: Char, awaited: Char?) -> Char? {
+  if c == awaited { return none }
+
+  match c {
+    '"' => '"'
+    '„' => '“'
+    '”' if awaited == '“' => none  // as in Polish
+    else => awaited
+  }
+}
+
 fn may_close(c: Char) -> Bool {
-  unicode.category(c) is :close_punctuation | :final_punctuation or c is '"' | '\''
+  unicode.category(c) is :close_punctuation | :final_punctuation or is_straight_quote(c)
+}
+
+// Any of these may close a quote, since German does so with the marks that open one in English and
+// French.
+fn is_quote(c: Char) -> Bool {
+  is_closing_quote(c) or is_straight_quote(c) or unicode.category(c) == :initial_punctuation
+}
+
+// Unicode has the Chinese and Japanese ones among its brackets.
+fn is_closing_quote(c: Char) -> Bool {
+  unicode.category(c) == :final_punctuation
+    or c is '」' | '』' | '｣' | '﹂' | '﹄' | '\u{301e}' | '\u{301f}'
+}
+
+fn is_straight_quote(c: Char) -> Bool { c is '"' | '\'' }
+
+// The escape is Arabic's percent sign.
+fn is_sign(c: Char) -> Bool {
+  unicode.category(c) is :currency_symbol | :math_symbol | :modifier_symbol | :other_symbol
+    or c is '%' | '％' | '\u{66a}' | '‰' | '‱' | '#' | '′' | '\u{2033}'
 }
 
 // The escapes are Arabic's question mark, and the full stops of Urdu and Hindi.
@@ -87,19 +142,40 @@ fn is_stop(c: Char) -> Bool {
   c is '.' | '!' | '?' | '\u{61f}' | '\u{6d4}' | '\u{964}' or is_wide_stop(c)
 }
 
-fn surely_ends(piece: Str) -> Bool {
-  last_word = unicode.words(piece).last() else return false
-
+fn surely_ends(piece: Str, next: Str) -> Bool {
   // A no-break space ties two words together.
   if piece.ends_with("\u{a0}") or piece.ends_with("\u{202f}") { return false }
 
-  (before_stop, after_stop) = last_word.cut_last('.')
-  if after_stop is some(closers) and not closers.chars.any(c => is_stop(c)) {
-    return not may_be_abbreviation(before_stop)
+  (text, tail) = unicode.split_suffix_where(piece, c => c.is_space() or may_close(c) or is_quote(c))
+  (before, stop) = cut_last_character(text) else return false
+  if stop == '.' {
+    return not is_quoted_stop(piece) and full_stop_ends(last_word_of(before))
   }
 
   // Any other stop may be inside a quote that the sentence goes on from: "Stop!" Ann said.
-  last_word.chars.last() is some(last) and is_stop(last)
+  unicode.trim(tail).is_empty() and not begins_with_lone_quote(next)
+}
+
+fn is_quoted_stop(piece: Str) -> Bool {
+  quoted_stops.has(last_word_of(unicode.trim(piece)).trim_chars(brackets))
+}
+
+// A full stop after a quote or a sign is no abbreviation's, even with a bracket between: (20%).
+fn full_stop_ends(word: Str) -> Bool {
+  (inner, _) = unicode.split_suffix_where(word, c => may_close(c) and not is_quote(c))
+  (cut_last_character(inner) is some((_, last)) and (is_quote(last) or is_sign(last)))
+    or not may_be_abbreviation(word)
+}
+
+// It's empty if the text ends in a space.
+fn last_word_of(text: Str) -> Str { unicode.split_suffix_where(text, c => not c.is_space()).1 }
+
+// Returns what's before the last character that a reader sees, and that one without its accents.
+fn cut_last_character(text: Str) -> (Str, Char)? {
+  if text.is_empty() { return none }
+
+  start = unicode.grapheme_start(text, text.size - 1)
+  (text[..start], text[start..].chars.first() else panic("a grapheme isn't empty"))
 }
 
 // The word comes without its full stop.
@@ -149,12 +225,20 @@ fn surely_begins(piece: Str) -> Bool {
   unicode.is_letter(first) and not unicode.is_lower(first)
 }
 
-// French has a space before a closing quote. A mark that opens one is joined to a word.
+// A lone straight quote is here only if it closes none, so after a full stop it opens one.
 fn begins_by_closing(piece: Str) -> Bool {
-  word = unicode.words(piece).first() else return false
-  mark = word.chars.first() else panic("a word isn't empty")
+  mark = piece.chars.first() else return false
   unicode.category(mark) == :close_punctuation
-    or (may_close(mark) and not word.chars.any(c => is_letter_or_digit(c)))
+    or (may_close(mark) and not begins_with_word(piece) and not begins_with_lone_quote(piece))
+}
+
+fn begins_with_lone_quote(text: Str) -> Bool {
+  unicode.split_prefix_where(text, c => not c.is_space()).0 == `"`
+}
+
+// Whether a letter or a digit comes before the first space.
+fn begins_with_word(text: Str) -> Bool {
+  text.chars.first_where(c => c.is_space() or is_letter_or_digit(c)) is some(c) and not c.is_space()
 }
 
 fn is_letter_or_digit(c: Char) -> Bool { kind_of(c) is :letter | :ideograph }

@@ -15,6 +15,13 @@ test "a closing quote stays with its sentence, and an opening one goes with the 
   expect sentences_of("बारिश है। हम घर पर हैं।") == ["बारिश है। ", "हम घर पर हैं।"]
 }
 
+test "a mark that may open or close a quote stays with the sentence whose quote it closes" {
+  expect sentences_of(`He left. " Close the lid. " Ann came.`)
+    == ["He left. ", `" Close the lid. " `, "Ann came."]
+  expect sentences_of("„Es regnet. “ Wir bleiben.") == ["„Es regnet. “ ", "Wir bleiben."]
+  expect sentences_of("„Pada”是雨。“好”") == ["„Pada”是雨。", "“好”"]
+}
+
 test "a doubtful break isn't taken" {
   sentence = each(
     "Ask Dr. Smith or Prof. Jones.",
