@@ -744,6 +744,20 @@ test "signs before a full stop don't hide repeats" with scenarios {
   with_tool(() => { expect fees_for(text) == "B 4.50, C 3.56, A 2.60" })
 }
 
+test "wrapping at a hyphen changes no fee" with scenarios {
+  sentences = [
+    "Drücken Sie die „Start“-\nTaste.",
+    "Nutzen Sie den 20%-\nRabatt.",
+    "Prüfen Sie die Bluetooth®-\nVerbindung.",
+    "Starten Sie das C++-\nProgramm.",
+    "Buy a U.S.-\nmade kettle.",
+  ]
+  text = sentences.map(wrapped => "{wrapped.replace("\n", "")}\n\n{wrapped}\n\n").join("")
+    + "Das kostet 10,- Euro im Monat.\n\nDas kostet 10,-\nEuro im Monat.\n\n"
+    + "Wait - then pour.\n\nWait -\nthen pour.\n"
+  with_tool(() => { expect fees_for(text) == "B 8.70, C 8.64, A 5.80" })
+}
+
 // The rest of this file checks `compare` against a model that shares no code with it.
 const model_text =
   "Shut the off-site lid.\n\nNow sign the hand-made day-book.\n\nShut the off-site lid."
