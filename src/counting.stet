@@ -52,6 +52,14 @@ pub fn kinds_of(text: Str) -> List<Kind> {
   })
 }
 
+// Returns what's before the last character that a reader sees, and that one without its accents.
+pub fn cut_last_character(text: Str) -> (Str, Char)? {
+  if text.is_empty() { return none }
+
+  start = unicode.grapheme_start(text, text.size - 1)
+  (text[..start], text[start..].chars.first() else panic("a grapheme isn't empty"))
+}
+
 pub fn Measure.count(self, kinds: [Kind]) -> Size {
   claim result == count_by_rules(self, kinds)
 

@@ -1,6 +1,6 @@
 // Recovers a file's paragraphs, so that the way it was saved or wrapped doesn't change a count.
 import unicode
-import ./counting { is_wide_comma, is_wide_stop, kind_of }
+import ./counting { cut_last_character, is_wide_comma, is_wide_stop, kind_of }
 
 pub type Layout =
   | wrapped  // only a blank line ends a paragraph
@@ -105,5 +105,27 @@ fn is_unspaced(c: Char) -> Bool {
 }
 
 fn ends_in_hyphenated_word(line: Str) -> Bool {
-  counting.kinds_of(line.last_bytes(32)) is [.., :letter, :hyphen]
+  (word, hyphen) = cut_last_character(line) else return false
+  if kind_of(hyphen) != :hyphen { return false }
+
+  (start, last) = cut_last_character(word) else return false
+  match kind_of(last) {
+    :letter | :ideograph => true
+    :symbol => ties_hyphen_to_word(last, before: cut_last_character(start)?.1 else ' ')
+    :space | :hyphen | :dash | :wide_stop | :wide_comma => false
+  }
+}
+
+// Most symbols do, as in „Start“-Taste, 20 %-Rabatt and €-Zeichen.
+fn ties_hyphen_to_word(symbol: Char, before: Char) -> Bool {
+  if unicode.category(symbol) is :open_punctuation | :initial_punctuation {
+    return not before.is_space()  // Lehrer(-innen)
+  }
+
+  match symbol {
+    ',' | ':' | ';' => false  // 10,- and as follows:-
+    '.' => not before.is_space() and not unicode.is_digit(before)  // U.S.-made, but not 10.-
+    '/' => unicode.is_letter(before)  // Lehrer/-innen, but not 10/- or +/-
+    else => true
+  }
 }

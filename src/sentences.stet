@@ -1,7 +1,7 @@
 // Splits a paragraph into sentences. A false break is the costly mistake: it would make the start
 // of "Ask Dr. Jones." a repeat after "Ask Dr. Smith.". So a doubtful break isn't taken.
 import unicode
-import ./counting { is_wide_stop, kind_of }
+import ./counting { cut_last_character, is_wide_stop, kind_of }
 
 // Those that `is_short_form` wouldn't know by their shape.
 const abbreviations: List<Text> = [
@@ -169,14 +169,6 @@ fn full_stop_ends(word: Str) -> Bool {
 
 // It's empty if the text ends in a space.
 fn last_word_of(text: Str) -> Str { unicode.split_suffix_where(text, c => not c.is_space()).1 }
-
-// Returns what's before the last character that a reader sees, and that one without its accents.
-fn cut_last_character(text: Str) -> (Str, Char)? {
-  if text.is_empty() { return none }
-
-  start = unicode.grapheme_start(text, text.size - 1)
-  (text[..start], text[start..].chars.first() else panic("a grapheme isn't empty"))
-}
 
 // The word comes without its full stop.
 fn may_be_abbreviation(written: Str) -> Bool {
