@@ -758,6 +758,12 @@ test "wrapping at a hyphen changes no fee" with scenarios {
   with_tool(() => { expect fees_for(text) == "B 8.70, C 8.64, A 5.80" })
 }
 
+test "a Roman ordinal in lower case isn't discounted apart from its sentence" with scenarios {
+  text = "ii. Open the tap.\n\nii. Close the lid.\n\nxiv. Fill the jug.\n\nxiv. Empty the jug.\n\n"
+    + "Keep it civil. Keep it civil.\n\nStir and mix. Stir and mix.\n"
+  with_tool(() => { expect fees_for(text) == "A 4.40, B 4.20, C 3.44" })
+}
+
 // The rest of this file checks `compare` against a model that shares no code with it.
 const model_text =
   "Shut the off-site lid.\n\nNow sign the hand-made day-book.\n\nShut the off-site lid."
