@@ -14,6 +14,19 @@ const abbreviations: List<Text> = [
 // What follows the apostrophe in isn't or Ann's, which would otherwise pass for a short form.
 const contractions: List<Text> = ["d", "ll", "m", "s", "t"]
 
+// In lower case they stop at xxxix, since the larger ones include words, such as mix.
+const roman_numerals: Set<Text> = Set.of(
+  List.filled_by(3999, at => in_roman(at + 1))
+    + List.filled_by(39, at => in_roman(at + 1).lower_ascii())
+)
+
+fn in_roman(number: Int) -> Text {
+  hundreds = ["", "C", "CC", "CCC", "CD", "D", "DC", "DCC", "DCCC", "CM"][number / 100 % 10]
+  tens = ["", "X", "XX", "XXX", "XL", "L", "LX", "LXX", "LXXX", "XC"][number / 10 % 10]
+  ones = ["", "I", "II", "III", "IV", "V", "VI", "VII", "VIII", "IX"][number % 10]
+  "{"M".repeat(number / 1000)}{hundreds}{tens}{ones}"
+}
+
 // These name the mark, as in: Type "." First.
 const quoted_stops: List<Text> = [`"."`, "'.'", "“.”", "‘.’", "”.”", "«.»", "».«", "‹.›"]
 const brackets = ascii_set("()[]")
@@ -22,17 +35,16 @@ const brackets = ascii_set("()[]")
 pub fn sentences_of(paragraph: Str) -> List<Text> {
   claim result.join("") == paragraph
 
-  var sentences = List<Text>(), sentence = "", previous: Str = ""
+  var sentences = List<Text>(), sentence = "", previous: Str = "", is_after_ordinal = false
   pieces = split_after_stops(paragraph)
   for at, piece in pieces {
     invariant sentences.join("") + sentence == pieces[..at].join("")
 
-    if surely_ends(previous, next: piece) and surely_begins(piece) {
-      sentences.push(replace(edit sentence, ""))
-    }
-
+    has_ended = not is_after_ordinal and surely_ends(previous, next: piece)
+    if has_ended and surely_begins(piece) { sentences.push(replace(edit sentence, "")) }
     sentence.add(piece)
     previous = piece
+    is_after_ordinal = (at == 0 or has_ended) and is_bare_ordinal(piece)
   }
 
   if not sentence.is_empty() { sentences.push(sentence) }
@@ -137,10 +149,13 @@ fn is_sign(c: Char) -> Bool {
     or c is '%' | '％' | '\u{66a}' | '‰' | '‱' | '#' | '′' | '\u{2033}'
 }
 
-// The escapes are Arabic's question mark, and the full stops of Urdu and Hindi.
+// The escape is Arabic's question mark.
 fn is_stop(c: Char) -> Bool {
-  c is '.' | '!' | '?' | '\u{61f}' | '\u{6d4}' | '\u{964}' or is_wide_stop(c)
+  is_full_stop(c) or c is '!' | '?' | '\u{61f}' or is_wide_stop(c)
 }
+
+// The escapes are those of Urdu and Hindi.
+fn is_full_stop(c: Char) -> Bool { c is '.' | '。' | '\u{6d4}' | '\u{964}' }
 
 fn surely_ends(piece: Str, next: Str) -> Bool {
   // A no-break space ties two words together.
@@ -181,7 +196,10 @@ fn may_be_abbreviation(written: Str) -> Bool {
 
 // Returns the letters or digits that something else is joined to, as in ex-Gov or 3–14.
 fn joined_ending(word: Str) -> Text? {
-  if word.chars.all(c => c.is_digit() or c is ',' | ':') { return none }  // 1,000 and 10:30
+  // 1,000 and 10:30. The escapes are Arabic's decimal and thousands separators.
+  if word.chars.all(c => unicode.is_digit(c) or c is ',' | ':' | '\u{66b}' | '\u{66c}') {
+    return none
+  }
 
   kinds = counting.kinds_of(word)
   if kinds is [:letter, :hyphen, :letter, :letter, :letter, :letter] { return none }  // E-Mail
@@ -196,17 +214,29 @@ fn joined_ending(word: Str) -> Text? {
 fn is_short_form(word: Str) -> Bool {
   chars = word.char_list()
   is_initial = chars.size == 1
-  is_ordinal = (chars.size <= 3 and chars.all(c => c.is_digit()))
-    or chars.all(c => c is 'I' | 'V' | 'X' | 'L' | 'C')
   is_short_title =
     2 <= chars.size <= 4 and unicode.is_upper(chars[0]) and unicode.is_letter(chars[1])
   has_no_vowel = chars.all(c => c is 'a'..='z' and c is not 'a' | 'e' | 'i' | 'o' | 'u' | 'y')
 
   is_initial
-    or is_ordinal
+    or is_ordinal(word)
     or is_short_title
     or has_no_vowel
     or abbreviations.has(unicode.lower(word))
+}
+
+fn is_ordinal(word: Str) -> Bool {
+  (word.char_count() <= 3 and word.chars.all(c => unicode.is_digit(c)))
+    or word.chars.all(c => c is 'I' | 'V' | 'X' | 'L' | 'C')
+    or roman_numerals.has(unicode.nfkc(word))  // which also covers ＸＩ and ⅹⅱ
+}
+
+// Whether it's just an ordinal with any script's full stop. Italian is often typed with 1° for 1º.
+fn is_bare_ordinal(piece: Str) -> Bool {
+  (text, stop) = cut_last_character(unicode.trim(piece)) else return false
+  (start, word) = unicode.split_suffix_where(text.trim_suffix("°"), c => kind_of(c) == :letter)
+  is_only_word = not word.is_empty() and not start.chars.any(c => is_letter_or_digit(c))
+  is_only_word and is_full_stop(stop) and is_ordinal(word)
 }
 
 // A digit is doubtful, as in "art. 5".
