@@ -764,6 +764,15 @@ test "a Roman ordinal in lower case isn't discounted apart from its sentence" wi
   with_tool(() => { expect fees_for(text) == "A 4.40, B 4.20, C 3.44" })
 }
 
+test "the full stops of Japanese, Armenian, Amharic and Georgian end sentences" with scenarios {
+  japanese = "ふたを閉める．".repeat(3) + "\n\n" + "水を入れる｡".repeat(2)
+  others = copies("Փակեք դուռը։", 3) + copies("በሩን ይዝጉት።", 3) + copies("დახურეთ კარი.", 3)
+  with_tool(() => {
+    expect fees_for(japanese) == "B 4.20, A 2.20, C 0.69"
+    expect fees_for(others) == "B 2.70, C 2.18, A 1.20"
+  })
+}
+
 // The rest of this file checks `compare` against a model that shares no code with it.
 const model_text =
   "Shut the off-site lid.\n\nNow sign the hand-made day-book.\n\nShut the off-site lid."
