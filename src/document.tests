@@ -258,6 +258,59 @@ test "a stop near a quote, a bracket or a sign that ends nothing gets no new tex
   )
 }
 
+// A sentence as each language writes it, and what comes between two of them.
+table Language   | text: Str           | stop: Str | gap: Str {
+  english        | "Close the lid"     | "."       | " "
+  russian        | "Закройте крышку"   | "."       | " "
+  greek          | "Κλείστε το καπάκι" | "."       | " "
+  georgian       | "დახურეთ კარი"      | "."       | " "
+  armenian       | "Փակեք դուռը"       | "։"       | " "
+  short_armenian | "Բարև"              | "։"       | " "
+  amharic        | "በሩን ይዝጉት"          | "።"       | " "
+  hebrew         | "סגור את המכסה"     | "."       | " "
+  arabic         | "أغلق الغطاء"       | "."       | " "
+  urdu           | "ڈھکن بند کریں"     | "۔"       | " "
+  hindi          | "ढक्कन बंद करें"        | "।"       | " "
+  korean         | "뚜껑을 닫으세요"   | "."       | " "
+  chinese        | "请关上门"          | "。"      | ""
+  japanese       | "水を入れる"        | "。"      | ""
+  half_width     | "ｽｲｯﾁｦｵｽ"           | "｡"       | ""
+  technical      | "ふたを閉める"      | "．"      | ""
+  voiced         | "雨だ"              | "．"      | ""
+}
+
+fn Language.sentence(self) -> Text { "{@text}{@stop}" }
+
+test "a sentence in any language ends before one in any other, however it's encoded or wrapped" {
+  one = each(Language.all)
+  for other in Language.all {
+    for gap in [one.gap, " ", "\n"] {
+      text = "{one.sentence()}{gap}{other.sentence()}"
+      for written in [text, unicode.nfd(text)] {
+        found = Document.read(written, :wrapped).sentences.map(it => it.wording)
+        expect found == [one.sentence(), other.sentence()]
+      }
+    }
+  }
+}
+
+test "a quote that ends in an Armenian or Ethiopic full stop ends its sentence" {
+  expect_copies_found("«{each(Language.armenian, :amharic).sentence()}{each(gaps)}»")
+}
+
+test "a full-width stop ends nothing unless it's alone after hiragana" {
+  text = each(
+    "３．５倍",
+    "約翰．史密斯",
+    "ジョン．スミス",
+    "Ａ．Ｂ",
+    "「る」．次",
+    "る．．．次",
+    "る．\u{301}次",
+  )
+  expect Document.read(text, :wrapped).sentences.size == 1
+}
+
 // Spellings with the same number are the same to a reader, and the others only look alike.
 table Spelling | text: Str     | number: Int {
   composed     | "café"        | 0
@@ -346,26 +399,28 @@ fn every_measure() -> List<Measure> {
 }
 
 // What can stand at a sentence's edge. U+0600 is a sign that joins the character after it.
-table Edge  | text: Str {
-  word      | "water"
-  name      | "Smith"
-  ideograph | "雨"
-  hyphen    | "-"
-  stop      | ". "
-  question  | "?"
-  wide_stop | "。"
-  bracket   | "」"
-  space     | " "
-  line      | "\n"
-  accent    | "\u{301}"
-  joiner    | "\u{200d}"
-  selector  | "\u{fe0f}"
-  skin_tone | "\u{1f3fd}"
-  prefix    | "\u{600}"
+table Edge   | text: Str {
+  word       | "water"
+  name       | "Smith"
+  ideograph  | "雨"
+  hyphen     | "-"
+  stop       | ". "
+  question   | "?"
+  wide_stop  | "。"
+  bracket    | "」"
+  space      | " "
+  line       | "\n"
+  accent     | "\u{301}"
+  joiner     | "\u{200d}"
+  selector   | "\u{fe0f}"
+  skin_tone  | "\u{1f3fd}"
+  prefix     | "\u{600}"
+  hiragana   | "る"
+  full_width | "．"
 }
 
 test "the sentences add up to the paragraphs, whatever is around a stop" {
-  stop = each(". ", "? ", "。", "！ ")
+  stop = each(". ", "? ", "。", "！ ", "｡", "．", "る．", "։ ", ". » ")
   for before in Edge.all {
     for after in Edge.all {
       text = "water{before.text}{stop}{after.text}Smith"
@@ -383,6 +438,18 @@ test "the sentences add up to the paragraphs, in any mix of edges" (
 
 test "the sentences add up to the paragraphs, in any text" (parts: List<Text>, layout: Layout) {
   expect counts_add_up(parts.join(each("", "? ", "。")), layout)
+}
+
+test "a half-width stop is read as a full-width one, even where a text has both" (
+  edges: List<(Edge, Bool)>,
+) {
+  mixed = edges.map(((edge, is_half)) => if is_half { "{edge.text}｡" } else { "{edge.text}。" })
+  for gap in ["", "Smith", "\n"] {
+    text = mixed.join(gap)
+    one = Document.read(text, :wrapped).sentences
+    other = Document.read(text.replace("｡", "。"), :wrapped).sentences
+    expect one.map(it => (it.kinds, it.is_repeat)) == other.map(it => (it.kinds, it.is_repeat))
+  }
 }
 
 // This is what the proof of `counting.sentences_add_up` takes as given.
