@@ -454,10 +454,12 @@ test "a half-width stop is read as a full-width one, even where a text has both"
 
 // This is what the proof of `counting.sentences_add_up` takes as given.
 test "a paragraph is cut only between characters, and between words" (edges: List<Edge>) {
-  paragraph = edges.map(edge => edge.text).join(each("", "? ", "。"))
+  paragraph = edges.map(edge => edge.text).join(each("", "? ", "。", "る．"))
   cut = sentences.sentences_of(paragraph).map(sentence => counting.kinds_of(sentence))
   expect cut.flat_map(kinds => kinds) == counting.kinds_of(paragraph)
-  for at in 1..cut.size { expect cut[at - 1].last() is some(:space | :wide_stop) }
+  for at in 1..cut.size {
+    expect cut[at - 1].last_where(kind => kind != :symbol) is some(:space | :wide_stop | :ideograph)
+  }
 }
 
 // What the lines around a page break can have, and still be blank.

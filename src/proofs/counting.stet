@@ -55,19 +55,40 @@ pub proof fn sentences_add_up(sentences: [List<Kind>], measure: Measure) {
 
   claim sentences.sum(kinds => count_by_rules(measure, kinds))
     == count_by_rules(measure, sentences.flat_map(kinds => kinds))
+  claim if measure is :words(rules) and sentences.all(kinds => ends_between_words(kinds)) {
+    not ends_in_word(sentences.flat_map(kinds => kinds), rules)
+  }
 
   if sentences.last() is some(last) {
     before = sentences[..sentences.size - 1]
     sentences_add_up(before, measure)
     joined = before.flat_map(kinds => kinds)
-    if measure is :words(rules) { words_add_up(joined, last, rules) }
+    if measure is :words(rules) {
+      words_add_up(joined, last, rules)
+      leaves_no_word_open(last, rules)
+    }
   }
 }
 
-spec fn ends_between_words(kinds: [Kind]) -> Bool { kinds.last() is some(:space | :wide_stop) }
+// Symbols, such as a plain stop or a closing quote, may follow what ended the last word.
+spec fn ends_between_words(kinds: [Kind]) -> Bool {
+  kinds.last_where(kind => kind != :symbol) is some(:space | :wide_stop | :ideograph)
+}
+
+proof fn leaves_no_word_open(kinds: [Kind], rules: WordRules) {
+  decreases kinds.size
+
+  claim if ends_between_words(kinds) { not ends_in_word(kinds, rules) }
+
+  if kinds.last() is some(last) {
+    before = kinds[..kinds.size - 1]
+    leaves_no_word_open(before, rules)
+    one_more_character(before, last, rules)
+  }
+}
 
 proof fn words_add_up(start: [Kind], rest: [Kind], rules: WordRules) {
-  require start.is_empty() or ends_between_words(start)
+  require not ends_in_word(start, rules)
   decreases rest.size
 
   claim words_in(start + rest, rules) == words_in(start, rules) + words_in(rest, rules)
@@ -78,8 +99,6 @@ proof fn words_add_up(start: [Kind], rest: [Kind], rules: WordRules) {
     words_add_up(start, before, rules)
     one_more_character(before, last, rules)
     one_more_character(start + before, last, rules)
-  } else if start.last() is some(last) {
-    one_more_character(start[..start.size - 1], last, rules)
   }
 }
 
