@@ -19,6 +19,7 @@
 13. A minimum changes no count, no time, and no other offer's fee or hourly earnings.
 14. Without `--paragraph-per-line`, a line break after a hyphen inside a word changes no count and no repeat.
 15. An ordinal is never discounted apart from the sentence that it begins.
+16. Where sentences end never changes a text's count in all, by any client's rules.
 
 ## Other rules
 - A word is a run between spaces, dashes or the Chinese and Japanese marks 。！？、，；and ： that has a letter or a digit. An apostrophe or a slash doesn't split it. Each Chinese or Japanese character is a word.
@@ -30,6 +31,8 @@
 - A hyphen is a word's after a letter, a digit, a Chinese or Japanese character, a quote, a bracket, a stop or a symbol. It isn't if it stands alone, even in an opening quote or bracket, or comes after another hyphen, a dash, a comma, a colon or a semicolon. Nor is it in a price such as 10.- or 10/-, or in +/-.
 - Several page breaks with only blank lines between them are one line break. A paragraph separator (U+2029) ends a paragraph, even beside a page break.
 - A sentence ends with its paragraph, or at a stop, question mark or exclamation mark before a letter that isn't lower case. It doesn't end at 、，；or ：, or after what may be an abbreviation (which includes any word of up to four letters that begins with a capital, such as Ann or PDF), an initial, an ordinal, an ellipsis, or a quoted question or exclamation. Those count even at the end of a longer word, as in ex-Gov., though not in E-Mail or isn't. A no-break space after a stop also keeps it going, and so does an accent on the stop or on its space.
+- The full stops are ., 。 and those of Urdu, Hindi, Armenian and Ethiopic. Only . can be an abbreviation's. The full-width ． is one only after hiragana, and not if another follows it. A Georgian letter counts as having no case.
+- The half-width ｡ is read as 。 in every rule, so two sentences that differ only in that are the same. `--repeats` lists each as it's written.
 - An ordinal is up to three digits in any script, a Roman numeral in capitals, or one from i to xxxix in lower case. Any word of just I, V, X, L and C passes for one. At the start of a sentence it may also have another script's full stop, as in ১২। or 12。, or be typed as 1°.
 - A full stop after a closing quote, or after a sign, is no abbreviation's or ordinal's, even with a closing bracket between, as in (20%). A sign is a currency's, a percent or per mille sign, #, a prime, or a symbol such as +, ° or ®. A bracket alone changes nothing, so (PDF). goes on, and so does a stop that's quoted by itself.
 - A space before a closing quote or a sign doesn't change where a sentence ends. After a stop and a space, a " that stands alone closes a quote if one is open, and so does a “ after „. A « there always opens one.

@@ -146,7 +146,7 @@ The rules below are proved for every input. Two gaps apply to all of them:
 - A sentence's first appearance is billed in full, and its repeats at the client's discount. The total is rounded up to the client's step. The fee is that times the rate, to the nearest cent, or the offer's minimum if that's more.
 - Both rules depend on where sentences end. Finding that is only tested, and it can go wrong either way, so look at `--repeats` if a client discounts them.
   - A false end can get new text discounted, so the fee shown is too low. It happens after a name such as Yahoo!, and after some common abbreviations, such as max. or Dr. med.
-  - A missed end can hide a repeat, so the fee shown is too high. It happens after a short word with a capital, such as Tür or PDF, and before a digit. Inside a paragraph, it also happens in Georgian, and at some other scripts' full stops, such as the Japanese ． and the Armenian ։.
+  - A missed end can hide a repeat, so the fee shown is too high. It happens after a short word with a capital, such as Tür or PDF, and before a digit. It also happens at a ． that isn't after hiragana, and at a full stop that [NOTES.md](NOTES.md) doesn't list, such as Khmer's.
 
 **Minimum fees**
 - No offer's fee is below its minimum, and a minimum never lowers a fee. A fee that's equal to it or above isn't changed.

@@ -41,7 +41,7 @@ pub fn kind_of(c: Char) -> Kind {
   if unicode.script(c) is :han | :hiragana | :katakana { :ideograph } else { :letter }
 }
 
-pub fn is_wide_stop(c: Char) -> Bool { c is '。' | '！' | '？' }
+pub fn is_wide_stop(c: Char) -> Bool { c is '。' | '｡' | '！' | '？' }
 pub fn is_wide_comma(c: Char) -> Bool { c is '、' | '，' | '；' | '：' }
 
 // Returns one kind for each character that a reader sees. A letter with its accents is one, and so

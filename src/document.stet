@@ -6,7 +6,7 @@ import ./sentences
 
 part proofs/document
 
-// Two sentences are the same if they have the same `wording`.
+// Two sentences are the same if their `wording` has the same `key_of`.
 pub data Sentence { wording: Text, kinds: List<Kind>, is_repeat: Bool }
 
 pub type Document { pub readonly sentences: List<Sentence> }
@@ -15,7 +15,9 @@ pub type Document { pub readonly sentences: List<Sentence> }
 // A sentence is a repeat if the same one comes before it, and never otherwise.
 spec fn are_repeats_marked(marked: [Sentence]) -> Bool {
   every at in 0..marked.size {
-    marked[at].is_repeat == any earlier in 0..at { marked[earlier].wording == marked[at].wording }
+    marked[at].is_repeat == any earlier in 0..at {
+      key_of(marked[earlier].wording) == key_of(marked[at].wording)
+    }
   }
 }
 
@@ -58,12 +60,11 @@ fn Document.of_sentences(written: [Text]) -> Document {
   var marked = List<Sentence>(), seen = Set<Text>()
   for text in written {
     invariant every key: Text {
-      seen.has(key) == any earlier in marked { earlier.wording == key }
+      seen.has(key) == any earlier in marked { key_of(earlier.wording) == key }
     }
 
     wording = wording_of(text)
-    is_repeat = seen.has(wording)
-    seen.add(wording)
+    is_repeat = not seen.add(key_of(wording))
     marked.push(Sentence { wording, kinds: counting.kinds_of(text), is_repeat })
   }
 
@@ -72,6 +73,9 @@ fn Document.of_sentences(written: [Text]) -> Document {
 
 // It doesn't matter how the words are spaced, or how their accents are encoded.
 fn wording_of(sentence: Str) -> Text { unicode.nfc(unicode.words(sentence).join(" ")) }
+
+// The half-width ｡ matches 。, though the list of repeats shows it as it's written.
+fn key_of(wording: Str) -> Text { wording.replace("｡", "。") }
 
 pub fn Document.count(self, measure: Measure) -> Count {
   // Each sentence is counted once, on the side where it belongs.

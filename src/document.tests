@@ -298,6 +298,11 @@ test "a quote that ends in an Armenian or Ethiopic full stop ends its sentence" 
   expect_copies_found("«{each(Language.armenian, :amharic).sentence()}{each(gaps)}»")
 }
 
+test "a half-width stop repeats a full-width one, and is listed as it's written" {
+  expect Document.read("水を入れる。水を入れる｡", :wrapped).repeats()
+    == Map.of_pairs([("水を入れる｡", 1)])
+}
+
 test "a full-width stop ends nothing unless it's alone after hiragana" {
   text = each(
     "３．５倍",

@@ -69,7 +69,7 @@ fn split_after_stops(paragraph: Str) -> List<Str> {
   for (at, c) in unicode.char_indices(paragraph) {
     invariant 0 <= start <= paragraph.size and pieces.join("") == paragraph.bytes[..start]
 
-    next = position.after(c, paragraph[at..], awaited)
+    next = position.after(c, paragraph[..at], paragraph[at..], awaited)
     is_past_stop = next == :in_text and position is not :in_text | :after_stop
     if is_past_stop and is_clean_cut(paragraph, at) {
       pieces.push(paragraph[start..at])
@@ -91,9 +91,9 @@ fn is_clean_cut(paragraph: Str, at: Int) -> Bool {
   last.char_count() == 1 and unicode.grapheme_start(paragraph, at) == at
 }
 
-// The rest of the paragraph begins with c.
-fn Position.after(self, c: Char, rest: Str, awaited: Char?) -> Position {
-  if is_wide_stop(c) { return :after_wide_stop }
+// The paragraph is in two parts, and the rest begins with c.
+fn Position.after(self, c: Char, before: Str, rest: Str, awaited: Char?) -> Position {
+  if is_wide_stop(c) or acts_as_wide_stop(c, before, rest) { return :after_wide_stop }
   if is_stop(c) { return :after_stop }
 
   match self {
@@ -106,6 +106,15 @@ fn Position.after(self, c: Char, rest: Str, awaited: Char?) -> Position {
       :after_wide_stop
     else => :in_text
   }
+}
+
+// Anywhere else ． may be in a number or a name, and several make an ellipsis.
+fn acts_as_wide_stop(c: Char, before: Str, rest: Str) -> Bool {
+  c == '．'
+    and cut_last_character(before) is some((_, last))
+    and unicode.script(last) == :hiragana
+    and kind_of(last) == :ideograph
+    and not rest.starts_with("．．")
 }
 
 // French has a space before a closing quote. The same mark opens one if it's joined to a word.
@@ -155,7 +164,11 @@ fn is_stop(c: Char) -> Bool {
 }
 
 // The escapes are those of Urdu and Hindi.
-fn is_full_stop(c: Char) -> Bool { c is '.' | '。' | '\u{6d4}' | '\u{964}' }
+fn is_full_stop(c: Char) -> Bool {
+  c is '.' | '。' | '｡' | '\u{6d4}' | '\u{964}' or is_armenian_or_ethiopic_stop(c)
+}
+
+fn is_armenian_or_ethiopic_stop(c: Char) -> Bool { c is '\u{589}' | '\u{1362}' }
 
 fn surely_ends(piece: Str, next: Str) -> Bool {
   // A no-break space ties two words together.
@@ -166,6 +179,8 @@ fn surely_ends(piece: Str, next: Str) -> Bool {
   if stop == '.' {
     return not is_quoted_stop(piece) and full_stop_ends(last_word_of(before))
   }
+
+  if is_armenian_or_ethiopic_stop(stop) { return true }  // No abbreviation ends in these.
 
   // Any other stop may be inside a quote that the sentence goes on from: "Stop!" Ann said.
   unicode.trim(tail).is_empty() and not begins_with_lone_quote(next)
@@ -239,12 +254,12 @@ fn is_bare_ordinal(piece: Str) -> Bool {
   is_only_word and is_full_stop(stop) and is_ordinal(word)
 }
 
-// A digit is doubtful, as in "art. 5".
+// A digit is doubtful, as in "art. 5". Georgian has no capitals, but Unicode calls it lower case.
 fn surely_begins(piece: Str) -> Bool {
   if begins_by_closing(piece) { return false }
 
   first = piece.chars.first_where(c => is_letter_or_digit(c)) else return false
-  unicode.is_letter(first) and not unicode.is_lower(first)
+  unicode.is_letter(first) and (not unicode.is_lower(first) or unicode.script(first) == :georgian)
 }
 
 // A lone straight quote is here only if it closes none, so after a full stop it opens one.
