@@ -773,6 +773,26 @@ test "the full stops of Japanese, Armenian, Amharic and Georgian end sentences" 
   })
 }
 
+test "Chinese questions and quotes don't hide repeats" with scenarios {
+  text = "准备好了吗?".repeat(3) + "\n\n快关上窗!快关上窗!\n\n" + "“请关上门。”".repeat(3)
+  with_tool(() => { expect fees_for(text) == "B 5.25, A 2.60, C 1.01" })
+}
+
+test "a name with a stop in it, or a quote that goes on, gets nothing discounted" with scenarios {
+  text = """
+    約翰．史密斯来了。約翰．布朗来了。
+
+    约翰.史密斯走了。约翰.布朗走了。
+
+    「雨です。」と言った。「雨です。」と書いた。
+
+    « Fermez la porte ! » Marianne sortit.
+
+    « Fermez la porte ! » Philippe entra.
+    """
+  with_tool(() => { expect fees_for(text) == "A 10.00, B 7.50, C 3.93" })
+}
+
 // The rest of this file checks `compare` against a model that shares no code with it.
 const model_text =
   "Shut the off-site lid.\n\nNow sign the hand-made day-book.\n\nShut the off-site lid."
