@@ -316,6 +316,62 @@ test "a full-width stop ends nothing unless it's alone after hiragana" {
   expect Document.read(text, :wrapped).sentences.size == 1
 }
 
+const wide_characters: List<Text> = ["吗", "か", "カ", "ｶ", "ー", "𠮷", "葛\u{e0100}", "か\u{3099}"]
+
+test "between Chinese or Japanese characters, plain marks end sentences as full-width ones do" {
+  marks = each("?", "!", "?!", "!!!", "？!", "？", "！")
+  for first in wide_characters {
+    for last in wide_characters { expect_copies_found("{first}好{last}{marks}", gap: "") }
+  }
+}
+
+test "any other plain mark with no space after it ends nothing" {
+  text = each(
+    "雨?Smith",
+    "Yahoo!知恵袋",
+    "雨?3个",
+    "“雨?”他说",
+    "3!等于",
+    "约翰.史密斯",
+    "한!국",
+    "雨?\u{301}雨",
+  )
+  expect Document.read(text, :wrapped).sentences.size == 1
+}
+
+const wide_quotes: List<(Text, Text)> = [
+  ("“", "”"),
+  ("‘", "’"),
+  ("「", "」"),
+  ("『", "』"),
+  ("｢", "｣"),
+  ("﹁", "﹂"),
+  ("«", "»"),
+  ("“‘", "’”"),
+]
+
+test "a quote that ends in a wide full stop ends its sentence just when another quote opens" {
+  (open, close) = each(wide_quotes)
+  for stop in ["。", "｡", "．", "。 "] {
+    quoted = "{open}閉める{stop}{close}"
+    for gap in ["", " "] {
+      for (next, end) in wide_quotes {
+        expect sentences_in("{quoted}{gap}{next}雨{end}", :wrapped)
+          == [quoted + gap, "{next}雨{end}"]
+      }
+
+      for rest in ["と言った", "，他说", "Ann", "（注）", "《雨》", `"雨"`] {
+        expect sentences_in("{quoted}{gap}{rest}", :wrapped).size == 1
+      }
+    }
+  }
+}
+
+test "a quoted question, a bracket or a straight quote goes on, even before another quote" {
+  start = each("“好吗？”", "“好吗?”", "「好！」", "（好。）", "《好。》", `"好。"`, "'好。'")
+  expect sentences_in("{start}{each("“雨”", " 「雨」", `"雨"`)}", :wrapped).size == 1
+}
+
 // Spellings with the same number are the same to a reader, and the others only look alike.
 table Spelling | text: Str     | number: Int {
   composed     | "café"        | 0
@@ -425,7 +481,21 @@ table Edge   | text: Str {
 }
 
 test "the sentences add up to the paragraphs, whatever is around a stop" {
-  stop = each(". ", "? ", "。", "！ ", "｡", "．", "る．", "։ ", ". » ")
+  stop = each(
+    ". ",
+    "? ",
+    "。",
+    "！ ",
+    "｡",
+    "．",
+    "る．",
+    "։ ",
+    ". » ",
+    "雨?",
+    "?雨",
+    "。」「",
+    "る．」「",
+  )
   for before in Edge.all {
     for after in Edge.all {
       text = "water{before.text}{stop}{after.text}Smith"
@@ -459,7 +529,7 @@ test "a half-width stop is read as a full-width one, even where a text has both"
 
 // This is what the proof of `counting.sentences_add_up` takes as given.
 test "a paragraph is cut only between characters, and between words" (edges: List<Edge>) {
-  paragraph = edges.map(edge => edge.text).join(each("", "? ", "。", "る．"))
+  paragraph = edges.map(edge => edge.text).join(each("", "? ", "。", "る．", "雨?", "。」「"))
   cut = sentences.sentences_of(paragraph).map(sentence => counting.kinds_of(sentence))
   expect cut.flat_map(kinds => kinds) == counting.kinds_of(paragraph)
   for at in 1..cut.size {
