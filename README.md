@@ -126,6 +126,7 @@ None of these gets a warning.
 - **Other spellings of a client.** Jobs for Alder Ltd aren't Alder's, so that offer has the usual pace. Look for "for them" in its line.
 - **Page numbers and running heads** are counted as text. They join the sentence beside the page break, which can hide a repeat. A blank line between them and the text ends its paragraph, which can get part of a new sentence discounted. So take them out.
 - **Words in scripts without spaces.** Each Chinese or Japanese character is a word. In Thai, Lao, Khmer, Burmese and other such scripts, a run between spaces is one, though it may be a whole sentence. That's so in `count`, and in a fee by the word for a text that isn't refused. It's also so in the time, so the hourly earnings for such a text are right only if your past jobs' words were counted in the same way.
+- **Plain stops and straight quotes in Chinese and Japanese.** A plain `.` between two such characters ends no sentence, since it may be part of a name, as in 约翰.史密斯. Nor does a 。 with a straight quote right after it, since that quote may open or close. Either can hide a repeat, so write 。 and “ ” or 「 」.
 - **Hyphens at the ends of lines** are taken to be inside their words, which suits well-known. But Ein- und Ausgang, wrapped at its hyphen, loses a word or a space, and a typesetter's trans-lation keeps its hyphen.
 - **Markup.** HTML, and any other markup but RTF, is counted as it stands, with its tags.
 

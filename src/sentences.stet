@@ -108,13 +108,24 @@ fn Position.after(self, c: Char, before: Str, rest: Str, awaited: Char?) -> Posi
   }
 }
 
-// Anywhere else ． may be in a number or a name, and several make an ellipsis.
+// Anywhere else these may be in a number or a name, and several of ． make an ellipsis.
 fn acts_as_wide_stop(c: Char, before: Str, rest: Str) -> Bool {
-  c == '．'
-    and cut_last_character(before) is some((_, last))
-    and unicode.script(last) == :hiragana
-    and kind_of(last) == :ideograph
-    and not rest.starts_with("．．")
+  match c {
+    '．' => last_ideograph(before) is some(last)
+      and unicode.script(last) == :hiragana
+      and not rest.starts_with("．．")
+    '?' | '!' if rest[1..].chars.first() is some(next) and kind_of(next) == :ideograph => {
+      (text, _) = unicode.split_suffix_where(before, mark => is_question_or_exclamation(mark))
+      last_ideograph(text) is not none
+    }
+    else => false
+  }
+}
+
+// Returns the text's last character, if it's Chinese or Japanese.
+fn last_ideograph(text: Str) -> Char? {
+  (_, last) = try cut_last_character(text)
+  if kind_of(last) == :ideograph { last } else { none }
 }
 
 // French has a space before a closing quote. The same mark opens one if it's joined to a word.
@@ -150,6 +161,11 @@ fn is_closing_quote(c: Char) -> Bool {
     or c is '」' | '』' | '｣' | '﹂' | '﹄' | '\u{301e}' | '\u{301f}'
 }
 
+fn is_opening_quote(c: Char) -> Bool {
+  unicode.category(c) == :initial_punctuation
+    or c is '「' | '『' | '｢' | '﹁' | '﹃' | '\u{301d}' | '„' | '‚'
+}
+
 fn is_straight_quote(c: Char) -> Bool { c is '"' | '\'' }
 
 // The escape is Arabic's percent sign.
@@ -158,10 +174,10 @@ fn is_sign(c: Char) -> Bool {
     or c is '%' | '％' | '\u{66a}' | '‰' | '‱' | '#' | '′' | '\u{2033}'
 }
 
+fn is_stop(c: Char) -> Bool { is_full_stop(c) or is_question_or_exclamation(c) }
+
 // The escape is Arabic's question mark.
-fn is_stop(c: Char) -> Bool {
-  is_full_stop(c) or c is '!' | '?' | '\u{61f}' or is_wide_stop(c)
-}
+fn is_question_or_exclamation(c: Char) -> Bool { c is '?' | '!' | '？' | '！' | '\u{61f}' }
 
 // The escapes are those of Urdu and Hindi.
 fn is_full_stop(c: Char) -> Bool {
@@ -183,7 +199,16 @@ fn surely_ends(piece: Str, next: Str) -> Bool {
   if is_armenian_or_ethiopic_stop(stop) { return true }  // No abbreviation ends in these.
 
   // Any other stop may be inside a quote that the sentence goes on from: "Stop!" Ann said.
-  unicode.trim(tail).is_empty() and not begins_with_lone_quote(next)
+  closer = unicode.trim(tail).chars.last() else return not begins_with_lone_quote(next)
+  stop is '。' | '｡' | '．' and is_between_quotes(closer, next)
+}
+
+// A straight quote is doubtful, since it may open or close.
+fn is_between_quotes(closer: Char, next: Str) -> Bool {
+  is_quote(closer)
+    and not is_straight_quote(closer)
+    and next.chars.first() is some(opener)
+    and is_opening_quote(opener)
 }
 
 fn is_quoted_stop(piece: Str) -> Bool {
