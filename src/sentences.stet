@@ -2,6 +2,7 @@
 // of "Ask Dr. Jones." a repeat after "Ask Dr. Smith.". So a doubtful break isn't taken.
 import unicode
 import ./counting { cut_last_character, is_wide_stop, kind_of }
+import ./marks
 
 // Those that `is_short_form` wouldn't know by their shape.
 const abbreviations: List<Text> = [
@@ -94,15 +95,15 @@ fn is_clean_cut(paragraph: Str, at: Int) -> Bool {
 // The paragraph is in two parts, and the rest begins with c.
 fn Position.after(self, c: Char, before: Str, rest: Str, awaited: Char?) -> Position {
   if is_wide_stop(c) or acts_as_wide_stop(c, before, rest) { return :after_wide_stop }
-  if is_stop(c) { return :after_stop }
+  if marks.is_stop(c) { return :after_stop }
 
   match self {
     :after_stop | :after_stop_and_space if c.is_space() => :after_stop_and_space
     :after_wide_stop | :after_wide_stop_and_space if c.is_space() => :after_wide_stop_and_space
-    :after_stop if may_close(c) or is_quote(c) => :after_stop
-    :after_wide_stop if may_close(c) or c == awaited => :after_wide_stop
+    :after_stop if marks.may_close(c) or marks.is_quote(c) => :after_stop
+    :after_wide_stop if marks.may_close(c) or c == awaited => :after_wide_stop
     :after_stop_and_space if closes_alone(c, rest, awaited) => :after_stop
-    :after_wide_stop_and_space if is_closing_quote(c) or closes_alone(c, rest, awaited) =>
+    :after_wide_stop_and_space if marks.is_closing_quote(c) or closes_alone(c, rest, awaited) =>
       :after_wide_stop
     else => :in_text
   }
@@ -115,7 +116,7 @@ fn acts_as_wide_stop(c: Char, before: Str, rest: Str) -> Bool {
       and unicode.script(last) == :hiragana
       and not rest.starts_with("．．")
     '?' | '!' if rest[1..].chars.first() is some(next) and kind_of(next) == :ideograph => {
-      (text, _) = unicode.split_suffix_where(before, mark => is_question_or_exclamation(mark))
+      (text, _) = unicode.split_suffix_where(before, mark => marks.is_question_or_exclamation(mark))
       last_ideograph(text) is not none
     }
     else => false
@@ -130,7 +131,7 @@ fn last_ideograph(text: Str) -> Char? {
 
 // French has a space before a closing quote. The same mark opens one if it's joined to a word.
 fn closes_alone(c: Char, rest: Str, awaited: Char?) -> Bool {
-  (is_closing_quote(c) or c == '\'' or c == awaited) and not begins_with_word(rest)
+  (marks.is_closing_quote(c) or c == '\'' or c == awaited) and not begins_with_word(rest)
 }
 
 // A straight quote or “ may open or close. Returns the one that would now close a quote.
@@ -145,58 +146,18 @@ fn awaited_after(c: Char, awaited: Char?) -> Char? {
   }
 }
 
-fn may_close(c: Char) -> Bool {
-  unicode.category(c) is :close_punctuation | :final_punctuation or is_straight_quote(c)
-}
-
-// Any of these may close a quote, since German does so with the marks that open one in English and
-// French.
-fn is_quote(c: Char) -> Bool {
-  is_closing_quote(c) or is_straight_quote(c) or unicode.category(c) == :initial_punctuation
-}
-
-// Unicode has the Chinese and Japanese ones among its brackets.
-fn is_closing_quote(c: Char) -> Bool {
-  unicode.category(c) == :final_punctuation
-    or c is '」' | '』' | '｣' | '﹂' | '﹄' | '\u{301e}' | '\u{301f}'
-}
-
-fn is_opening_quote(c: Char) -> Bool {
-  unicode.category(c) == :initial_punctuation
-    or c is '「' | '『' | '｢' | '﹁' | '﹃' | '\u{301d}' | '„' | '‚'
-}
-
-fn is_straight_quote(c: Char) -> Bool { c is '"' | '\'' }
-
-// The escape is Arabic's percent sign.
-fn is_sign(c: Char) -> Bool {
-  unicode.category(c) is :currency_symbol | :math_symbol | :modifier_symbol | :other_symbol
-    or c is '%' | '％' | '\u{66a}' | '‰' | '‱' | '#' | '′' | '\u{2033}'
-}
-
-fn is_stop(c: Char) -> Bool { is_full_stop(c) or is_question_or_exclamation(c) }
-
-// The escape is Arabic's question mark.
-fn is_question_or_exclamation(c: Char) -> Bool { c is '?' | '!' | '？' | '！' | '\u{61f}' }
-
-// The escapes are those of Urdu and Hindi.
-fn is_full_stop(c: Char) -> Bool {
-  c is '.' | '。' | '｡' | '\u{6d4}' | '\u{964}' or is_armenian_or_ethiopic_stop(c)
-}
-
-fn is_armenian_or_ethiopic_stop(c: Char) -> Bool { c is '\u{589}' | '\u{1362}' }
-
 fn surely_ends(piece: Str, next: Str) -> Bool {
   // A no-break space ties two words together.
   if piece.ends_with("\u{a0}") or piece.ends_with("\u{202f}") { return false }
 
-  (text, tail) = unicode.split_suffix_where(piece, c => c.is_space() or may_close(c) or is_quote(c))
+  (text, tail) =
+    unicode.split_suffix_where(piece, c => c.is_space() or marks.may_close(c) or marks.is_quote(c))
   (before, stop) = cut_last_character(text) else return false
   if stop == '.' {
     return not is_quoted_stop(piece) and full_stop_ends(last_word_of(before))
   }
 
-  if is_armenian_or_ethiopic_stop(stop) { return true }  // No abbreviation ends in these.
+  if marks.is_armenian_or_ethiopic_stop(stop) { return true }  // No abbreviation ends in these.
 
   // Any other stop may be inside a quote that the sentence goes on from: "Stop!" Ann said.
   closer = unicode.trim(tail).chars.last() else return not begins_with_lone_quote(next)
@@ -205,10 +166,10 @@ fn surely_ends(piece: Str, next: Str) -> Bool {
 
 // A straight quote is doubtful, since it may open or close.
 fn is_between_quotes(closer: Char, next: Str) -> Bool {
-  is_quote(closer)
-    and not is_straight_quote(closer)
+  marks.is_quote(closer)
+    and not marks.is_straight_quote(closer)
     and next.chars.first() is some(opener)
-    and is_opening_quote(opener)
+    and marks.is_opening_quote(opener)
 }
 
 fn is_quoted_stop(piece: Str) -> Bool {
@@ -217,8 +178,8 @@ fn is_quoted_stop(piece: Str) -> Bool {
 
 // A full stop after a quote or a sign is no abbreviation's, even with a bracket between: (20%).
 fn full_stop_ends(word: Str) -> Bool {
-  (inner, _) = unicode.split_suffix_where(word, c => may_close(c) and not is_quote(c))
-  (cut_last_character(inner) is some((_, last)) and (is_quote(last) or is_sign(last)))
+  (inner, _) = unicode.split_suffix_where(word, c => marks.may_close(c) and not marks.is_quote(c))
+  (cut_last_character(inner) is some((_, last)) and (marks.is_quote(last) or marks.is_sign(last)))
     or not may_be_abbreviation(word)
 }
 
@@ -276,7 +237,7 @@ fn is_bare_ordinal(piece: Str) -> Bool {
   (text, stop) = cut_last_character(unicode.trim(piece)) else return false
   (start, word) = unicode.split_suffix_where(text.trim_suffix("°"), c => kind_of(c) == :letter)
   is_only_word = not word.is_empty() and not start.chars.any(c => is_letter_or_digit(c))
-  is_only_word and is_full_stop(stop) and is_ordinal(word)
+  is_only_word and marks.is_full_stop(stop) and is_ordinal(word)
 }
 
 // A digit is doubtful, as in "art. 5". Georgian has no capitals, but Unicode calls it lower case.
@@ -291,7 +252,7 @@ fn surely_begins(piece: Str) -> Bool {
 fn begins_by_closing(piece: Str) -> Bool {
   mark = piece.chars.first() else return false
   unicode.category(mark) == :close_punctuation
-    or (may_close(mark) and not begins_with_word(piece) and not begins_with_lone_quote(piece))
+    or (marks.may_close(mark) and not begins_with_word(piece) and not begins_with_lone_quote(piece))
 }
 
 fn begins_with_lone_quote(text: Str) -> Bool {
