@@ -65,3 +65,11 @@ grep -qx 'Minimum for B: 1,000,000.00 at 0.10 would pay only 100,000.00.' out
 grep -qx 'B - 0.25' squeezed
 grep -qx 'A 0.10 -' squeezed
 grep -qx 'B source word est. 0.20' squeezed
+
+# A million words in one paragraph, wrapped at their hyphens, with spaced quotes and Chinese marks.
+awk 'BEGIN {
+  for (i = 0; i < 100000; i++) print "« Der 20%-\nRabatt gilt. » 准备吗?好。“好。”“好。” 说 €."
+}' > mixed
+"$PROGRAM" count mixed > out
+grep -qx 'Sentences  *500,000  *499,995' out
+grep -qx 'Words  *1,000,000  *999,990' out
