@@ -1,7 +1,7 @@
 # Notes
 
 ## Open questions about the spec
-- Should a raised fee for a translation say `est.`? The ticket for minimum fees shows a raised fee as `min. 30.00`, and its line with bare figures, but all of its raised fees are for the source. A longer translation could take the fee above the minimum, so rule 4 is kept: the cell is `est. min. 30.00`, and the line has `est.` before what's billed and before the fee.
+None.
 
 ## Rules that must always hold
 1. My text is counted by each client's own rules for spaces and hyphens.
@@ -31,12 +31,12 @@
 - A hyphen is a word's after a letter, a digit, a Chinese or Japanese character, a quote, a bracket, a stop or a symbol. It isn't if it stands alone, even in an opening quote or bracket, or comes after another hyphen, a dash, a comma, a colon or a semicolon. Nor is it in a price such as 10.- or 10/-, or in +/-.
 - Several page breaks with only blank lines between them are one line break. A paragraph separator (U+2029) ends a paragraph, even beside a page break.
 - A sentence ends with its paragraph, or at a stop, question mark or exclamation mark before a letter that isn't lower case. It doesn't end at 、，；or ：, or after what may be an abbreviation (which includes any word of up to four letters that begins with a capital, such as Ann or PDF), an initial, an ordinal, an ellipsis, or a quoted question or exclamation. Those count even at the end of a longer word, as in ex-Gov., though not in E-Mail or isn't. A no-break space after a stop also keeps it going, and so does an accent on the stop or on its space.
-- The full stops are ., 。 and those of Urdu, Hindi, Armenian and Ethiopic. Only . can be an abbreviation's. The full-width ． is one only after hiragana, and not if another follows it. A Georgian letter counts as having no case.
+- The full stops are the plain one, 。 and those of Urdu, Hindi, Armenian and Ethiopic. Only the plain one can be an abbreviation's. The full-width ． is one only after hiragana, and not if another follows it. A Georgian letter counts as having no case.
 - The marks 。！？ and that ． need no space after them. Nor does a plain ? or !, or a run of them, between two Chinese or Japanese characters.
 - A quote that ends in 。 or that ． ends its sentence only if another quote opens next, and neither is straight. So 「雨です。」と言った。 is one sentence. A quote that ends in Urdu's or Hindi's full stop always goes on.
 - The half-width ｡ is read as 。 in every rule, so two sentences that differ only in that are the same. `--repeats` lists each as it's written.
 - An ordinal is up to three digits in any script, a Roman numeral in capitals, or one from i to xxxix in lower case. Any word of just I, V, X, L and C passes for one. At the start of a sentence it may also have another script's full stop, as in ১২। or 12。, or be typed as 1°.
-- A full stop after a closing quote, or after a sign, is no abbreviation's or ordinal's, even with a closing bracket between, as in (20%). A sign is a currency's, a percent or per mille sign, #, a prime, or a symbol such as +, ° or ®. A bracket alone changes nothing, so (PDF). goes on, and so does a stop that's quoted by itself.
+- A full stop after a closing quote, or after a sign, is no abbreviation's or ordinal's, even with a closing bracket between, as in (20%). Signs are %, ‰, #, primes and symbols such as €, +, ° and ®, but not § or *. A bracket alone changes nothing, so (PDF). goes on, and so does a stop that's quoted by itself.
 - A space before a closing quote or a sign doesn't change where a sentence ends. After a stop and a space, a " that stands alone closes a quote if one is open, and so does a “ after „. A « there always opens one.
 - Sentences are matched, not paragraphs. Two are the same if they have the same letters, case and punctuation. The size or kind of a space, and the encoding of accents, don't make them different.
 - An offer's time is the words outside repeats, plus its `repeat_time` percent of those inside, at its pace, plus its `extra_minutes`. Words are as `count` gives them, whatever the client's rules. The time is rounded only for showing.

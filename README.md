@@ -127,7 +127,7 @@ None of these gets a warning.
 - **Page numbers and running heads** are counted as text. They join the sentence beside the page break, which can hide a repeat. A blank line between them and the text ends its paragraph, which can get part of a new sentence discounted. So take them out.
 - **Words in scripts without spaces.** Each Chinese or Japanese character is a word. In Thai, Lao, Khmer, Burmese and other such scripts, a run between spaces is one, though it may be a whole sentence. That's so in `count`, and in a fee by the word for a text that isn't refused. It's also so in the time, so the hourly earnings for such a text are right only if your past jobs' words were counted in the same way.
 - **Plain stops and straight quotes in Chinese and Japanese.** A plain `.` between two such characters ends no sentence, since it may be part of a name, as in 约翰.史密斯. Nor does a 。 with a straight quote right after it, since that quote may open or close. Either can hide a repeat, so write 。 and “ ” or 「 」.
-- **Hyphens at the ends of lines** are taken to be inside their words, which suits well-known. But Ein- und Ausgang, wrapped at its hyphen, loses a word or a space, and a typesetter's trans-lation keeps its hyphen.
+- **Hyphens at the ends of lines** are taken to be inside their words, which suits well-known. But Ein- und Ausgang, wrapped at its hyphen, loses a word or a space, and a typesetter's trans-lation keeps its hyphen. A hyphen after a comma, a colon or a number's stop is taken to end a price, as in 10.-, so 2.-Klasse and C:-Laufwerk gain a word if they're wrapped there.
 - **Markup.** HTML, and any other markup but RTF, is counted as it stands, with its tags.
 
 ## What's proved, and what's tested
@@ -140,14 +140,14 @@ The rules below are proved for every input. Two gaps apply to all of them:
 - A word count follows the client's rule for hyphens. Splitting at hyphens never gives fewer words than joining, and adds at most one for each hyphen. A character count leaves out just the spaces and hyphens that the client's rules do. Telling what is one character, and which are letters, spaces and hyphens, is only tested.
 - If a text is found to be mostly Thai, Lao, Khmer or Burmese, no offer that counts words is ranked. A comparison is refused for its script only then, and only if it has such an offer. Finding that most letters are in those scripts, and naming the first such client, are only tested.
 - Cutting a paragraph into sentences loses nothing and doubles nothing, and each sentence is counted once. Finding the paragraphs is only tested, which includes how line breaks, page breaks and invisible characters count.
-- A paragraph's sentences add up to its own count, as long as each cut comes after a space or a Chinese or Japanese stop or character, with at most punctuation between, and not inside a character. That the cuts always do is only tested.
+- A paragraph's sentences add up to its own count, as long as each cut comes after a space or a Chinese or Japanese stop or character, with only punctuation or symbols between, and not inside a character. That the cuts always do is only tested.
 
 **Repeats**
-- A sentence is a repeat just when one with the same wording came before it. That only spacing and the encoding of accents are ignored in comparing them is only tested.
+- A sentence is a repeat just when one with the same wording came before it. That only spacing, the encoding of accents and the width of 。 are ignored in comparing them is only tested.
 - A sentence's first appearance is billed in full, and its repeats at the client's discount. The total is rounded up to the client's step. The fee is that times the rate, to the nearest cent, or the offer's minimum if that's more.
 - Both rules depend on where sentences end. Finding that is only tested, and it can go wrong either way, so look at `--repeats` if a client discounts them.
-  - A false end can get new text discounted, so the fee shown is too low. It happens after a name such as Yahoo!, and after some common abbreviations, such as max. or Dr. med.
-  - A missed end can hide a repeat, so the fee shown is too high. It happens after a short word with a capital, such as Tür or PDF, and before a digit. It also happens at a ． that isn't after hiragana, and at a full stop that [NOTES.md](NOTES.md) doesn't list, such as Khmer's.
+  - A false end can get new text discounted, so the fee shown is too low. It happens after a name such as Yahoo!, and after some common abbreviations, such as max. or Dr. med. It also happens after an ordinal with another script's full stop, such as ১২।, if no sentence was found to end just before it.
+  - A missed end can hide a repeat, so the fee shown is too high. It happens after a short word with a capital, such as Tür or PDF, and before a digit. It also happens at a ． that isn't after hiragana, at a full stop that [NOTES.md](NOTES.md) doesn't list, such as Khmer's, and in the Chinese and Japanese cases under [Limits](#limits).
 
 **Minimum fees**
 - No offer's fee is below its minimum, and a minimum never lowers a fee. A fee that's equal to it or above isn't changed.
