@@ -328,7 +328,7 @@ pub proof fn matching_pays(text: Document, past: History, usual: Work, one: Offe
       }
     }
   } by {
-    raising_keeps_a_match(a, b)
+    raising_keeps_a_match(a, b)  // The client's minimum can only add to what they pay.
   }
 
   prove every a: Quote {
