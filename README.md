@@ -140,7 +140,7 @@ The rules below are proved for every input. Two gaps apply to all of them:
 - A word count follows the client's rule for hyphens. Splitting at hyphens never gives fewer words than joining, and adds at most one for each hyphen. A character count leaves out just the spaces and hyphens that the client's rules do. Telling what is one character, and which are letters, spaces and hyphens, is only tested.
 - If a text is found to be mostly Thai, Lao, Khmer or Burmese, no offer that counts words is ranked. A comparison is refused for its script only then, and only if it has such an offer. Finding that most letters are in those scripts, and naming the first such client, are only tested.
 - Cutting a paragraph into sentences loses nothing and doubles nothing, and each sentence is counted once. Finding the paragraphs is only tested, which includes how line breaks, page breaks and invisible characters count.
-- A paragraph's sentences add up to its own count, as long as each cut comes after a space or a Chinese or Japanese stop or character, with only punctuation or symbols between, and not inside a character. That the cuts always do is only tested.
+- A paragraph's sentences add up to its own count, as long as each cut comes after a space, a Chinese or Japanese character or one of 。！？, with only quotes, brackets or other stops between, and not inside a character. That the cuts always do is only tested.
 
 **Repeats**
 - A sentence is a repeat just when one with the same wording came before it. That only spacing, the encoding of accents and the width of 。 are ignored in comparing them is only tested.
