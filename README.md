@@ -108,7 +108,7 @@ The last row that isn't blank is left out as a row of totals if two or more jobs
 ## Each client's time
 Offers rank by their fee divided by their time. An offer's time is the words outside repeats, plus `repeat_time` percent of those inside, at its pace, plus its `extra_minutes`. Neither field changes a count or a fee.
 
-The usual pace comes from all of the pair's jobs. With `--pace-by-client`, an offer has its client's pace instead, if two or more of those jobs are theirs and have both `source_words` and `hours`. A name's case, and the spaces around it, don't matter. Lengths always come from all of the pair's jobs.
+The usual pace comes from all of the pair's jobs. With `--pace-by-client`, an offer has its client's pace instead, if two or more of those jobs are theirs and have both `source_words` and `hours`. A name's case, and the spaces around it, don't matter, within the [limits](#the-history-and-the-offers-can-be-misread) below. Lengths always come from all of the pair's jobs.
 
 An offer with its client's pace, extra minutes or a repeat time below 100 gets a line of its own, and its matching rates are marked `est.`:
 
@@ -121,14 +121,36 @@ An offer with its client's pace, extra minutes or a repeat time below 100 gets a
 
 ## Limits
 None of these gets a warning.
-- **Subtotals.** Only the last row can be a row of totals. A subtotal counts as a job, and so do the totals below it, which then aren't the sums. So do totals with a note below them, or with an average or a rounded figure. Take such rows out. A last job whose figures happen to be the sums is left out, unless you move it up.
-- **Other names for the pair column.** A column with any other heading, such as `languages`, is ignored, so its pairs are pooled. Head it `pair`.
-- **Other spellings of a client.** Jobs for Alder Ltd aren't Alder's, so that offer has the usual pace. Look for "for them" in its line.
-- **Page numbers and running heads** are counted as text. They join the sentence beside the page break, which can hide a repeat. A blank line between them and the text ends its paragraph, which can get part of a new sentence discounted. So take them out.
-- **Words in scripts without spaces.** Each Chinese or Japanese character is a word. In Thai, Lao, Khmer, Burmese and other such scripts, a run between spaces is one, though it may be a whole sentence. That's so in `count`, and in a fee by the word for a text that isn't refused. It's also so in the time, so the hourly earnings for such a text are right only if your past jobs' words were counted in the same way.
-- **Plain stops and straight quotes in Chinese and Japanese.** A plain `.` between two such characters ends no sentence, since it may be part of a name, as in 约翰.史密斯. Nor does a 。 with a straight quote right after it, since that quote may open or close. Either can hide a repeat, so write 。 and “ ” or 「 」.
-- **Hyphens at the ends of lines** are taken to be inside their words, which suits well-known. But Ein- und Ausgang, wrapped at its hyphen, loses a word or a space, and a typesetter's trans-lation keeps its hyphen. A hyphen after a comma, a colon or a number's stop is taken to end a price, as in 10.-, so 2.-Klasse and C:-Laufwerk gain a word if they're wrapped there.
-- **Markup.** HTML, and any other markup but RTF, is counted as it stands, with its tags.
+
+### Repeats can be missed or wrongly found
+The program has to guess where sentences end, so look at `count --repeats` if a client discounts them.
+
+A false end can get new text discounted, so that the fee shown is too low. A sentence is wrongly ended:
+- after a name such as Yahoo!, a label such as `1a.` and some common abbreviations, such as max. or Dr. med. A no-break space after the stop keeps the sentence going, but not at a line's end, and not if it's a figure space (U+2007).
+- after an ordinal with another script's full stop, such as ১২।, if no sentence was found to end just before it.
+- at a page number or a running head that has a blank line between it and the text.
+
+A missed repeat makes the fee shown too high. A repeat can be missed:
+- if it ends in a short word with a capital, such as Tür or PDF, or in an address, a file name or a footnote mark, or if the next sentence begins with a digit. Each of these hides its end.
+- if it ends in a full stop that [NOTES.md](NOTES.md#sentences) doesn't list, such as Khmer's, or in a ． that isn't after hiragana.
+- if it ends in a plain `.` between two Chinese or Japanese characters, or in a 。 with a straight quote right after it. So write 。 and “ ” or 「 」.
+- if a non-joiner (U+200C) or a list number makes the two sentences differ.
+- if a page number or a running head joins it, or if a line break changes it, as described next.
+
+### Counts can be off
+- Page numbers, running heads and any markup but RTF, such as HTML's tags, are counted as text, so take them out.
+- A hyphen at a line's end is taken to be inside its word, which suits well-known. But Ein- und Ausgang, wrapped at its hyphen, loses a word or a space, and a typesetter's trans-lation keeps its hyphen. A hyphen after a comma, a colon or a number's stop is taken to end a price, as in 10.-, so 2.-Klasse and C:-Laufwerk gain a word if they're wrapped there.
+- A line break after a dash or a slash is a space, except inside Chinese or Japanese text.
+- Each Chinese or Japanese character is a word. In Thai, Lao, Khmer, Burmese and other such scripts, a run between spaces is one, though it may be a whole sentence. That's so in `count`, in a fee by the word for a text that isn't refused, and in the time. So the hourly earnings are right only if your past jobs' words were counted in the same way.
+- Japanese in ISO-2022-JP passes for UTF-8, and is miscounted.
+
+### The history and the offers can be misread
+- Only the last row can be a row of totals. A subtotal counts as a job, and so do totals that have a subtotal above them, a note below them, an average or a rounded figure. Take such rows out. A last job whose figures happen to be the sums is left out, unless you move it up.
+- Turkish capitals, or an odd or invisible space, can keep a name or a heading from matching.
+- Language pairs are pooled if their column is missed. That happens if its heading doesn't match, as `languages` doesn't, or if an empty `pair` column stands beside it.
+- `--pair` skips the jobs whose pair is blank.
+- Jobs for Alder Ltd aren't Alder's, so that offer has the usual pace. Look for "for them" in its line.
+- `"minimum_fee": 1.000` is read as 1.00.
 
 ## What's proved, and what's tested
 The rules below are proved for every input. Two gaps apply to all of them:
@@ -145,9 +167,7 @@ The rules below are proved for every input. Two gaps apply to all of them:
 **Repeats**
 - A sentence is a repeat just when one with the same wording came before it. That only spacing, the encoding of accents and the width of 。 are ignored in comparing them is only tested.
 - A sentence's first appearance is billed in full, and its repeats at the client's discount. The total is rounded up to the client's step. The fee is that times the rate, to the nearest cent, or the offer's minimum if that's more.
-- Both rules depend on where sentences end. Finding that is only tested, and it can go wrong either way, so look at `--repeats` if a client discounts them.
-  - A false end can get new text discounted, so the fee shown is too low. It happens after a name such as Yahoo!, and after some common abbreviations, such as max. or Dr. med. It also happens after an ordinal with another script's full stop, such as ১২।, if no sentence was found to end just before it.
-  - A missed end can hide a repeat, so the fee shown is too high. It happens after a short word with a capital, such as Tür or PDF, and before a digit. It also happens at a ． that isn't after hiragana, at a full stop that [NOTES.md](NOTES.md) doesn't list, such as Khmer's, and in the Chinese and Japanese cases under [Limits](#limits).
+- Both rules depend on where sentences end. Finding that is only tested, and it [can go wrong either way](#repeats-can-be-missed-or-wrongly-found).
 
 **Minimum fees**
 - No offer's fee is below its minimum, and a minimum never lowers a fee. A fee that's equal to it or above isn't changed.
