@@ -4,6 +4,46 @@ import server/scenarios { CommandResult, run_command, write_file }
 
 fn with_tool(scene: fn()) { scenarios.run(main, autostart: false, scene) }
 
+// Twenty words, of which five are a repeat.
+const short_text = "Close the lid firmly now. Press the red switch twice. "
+  + "Wait until the light fades. Close the lid firmly now.\n"
+
+// The three files that `compare` reads.
+data Files {
+  text: Text = short_text,
+  offers: Text = listed([offer("Alder", `"rate": 0.2`)]),
+  jobs: Text = "hours,source_words\n10,1000\n",
+}
+
+const example_text: Str = embed "../example/kettle.txt"
+const example_offers: Str = embed "../example/offers.json"
+const example_jobs: Str = embed "../example/jobs.csv"
+const example = Files { text: example_text, offers: example_offers, jobs: example_jobs }
+
+// Returns one entry of an offers file. `terms` has its rate and any other fields.
+fn offer(client: Str, terms: Str, per: Str = "word", of: Str = "source") -> Text {
+  "\{\"client\": \"{client}\", \"per\": \"{per}\", \"of\": \"{of}\", {terms}}"
+}
+
+fn listed(entries: [Text]) -> Text { "[{entries.join(",")}]" }
+
+fn write_files(files: Files) {
+  write_file("text", files.text)
+  write_file("offers", files.offers)
+  write_file("jobs", files.jobs)
+}
+
+fn with_files(files: Files, scene: fn()) {
+  with_tool(() => {
+    write_files(files)
+    scene()
+  })
+}
+
+fn run_compare(more: Str = "") -> CommandResult {
+  run_command("compare text --offers offers --history jobs {more}")
+}
+
 fn printed(lines: Str) -> CommandResult { CommandResult { stdout: "{lines}\n" } }
 
 fn refused(message: Str) -> CommandResult {
@@ -93,25 +133,8 @@ test "a wrong command line exits with 2" with scenarios {
   })
 }
 
-const example_text: [u8] = embed "../example/kettle.txt"
-const example_offers: [u8] = embed "../example/offers.json"
-const example_jobs: [u8] = embed "../example/jobs.csv"
-
-fn with_example(scene: fn()) {
-  with_tool(() => {
-    write_file("text", example_text)
-    write_file("offers", example_offers)
-    write_file("jobs", example_jobs)
-    scene()
-  })
-}
-
-fn run_compare(more: Str = "") -> CommandResult {
-  run_command("compare text --offers offers --history jobs {more}")
-}
-
 test "compare ranks the example's offers" with scenarios {
-  with_example(() => {
+  with_files(example, () => {
     expect run_compare() == printed("""
       Offers by estimated earnings per working hour
       #  Client    Per hour         Fee     Billed  Unit              Rate
@@ -149,7 +172,7 @@ fn table_cells(output: Str) -> List<Text> {
 }
 
 test "a figure is labeled as an estimate just when another history would change it" with scenarios {
-  with_example(() => {
+  with_files(example, () => {
     before = table_cells(run_compare().stdout)
     columns =
       "hours,source_words,source_characters_without_spaces,translated_characters_without_spaces"
@@ -162,7 +185,7 @@ test "a figure is labeled as an estimate just when another history would change 
 }
 
 test "compare takes --paragraph-per-line too" with scenarios {
-  with_example(() => {
+  with_files(example, () => {
     write_file("text", "one\ntwo\n")
     write_file("offers", `[{"client": "A", "rate": 1, "per": "character", "of": "source"}]`)
     expect run_compare().stdout.contains("7.00  source character")
@@ -171,9 +194,9 @@ test "compare takes --paragraph-per-line too" with scenarios {
 }
 
 test "--pair chooses the past jobs" with scenarios {
-  with_example(() => {
+  with_files(example, () => {
     expected = run_compare()
-    write_file("jobs", concat([example_jobs, "Letter,de-en,1,900,990,6000,5000,5100,4000\n"]))
+    write_file("jobs", example.jobs + "Letter,de-en,1,900,990,6000,5000,5100,4000\n")
     expect run_compare() == refused("jobs: choose one of these with --pair: en-de, de-en")
     expect run_compare("--pair en-de") == expected
   })
@@ -190,7 +213,7 @@ test "compare says which file is wrong, and prints no figures" with scenarios {
       "a figure is too large: check the offers and the history",
     ),
   )
-  with_example(() => {
+  with_files(example, () => {
     write_file(file, contents)
     expect run_compare() == refused(message)
   })
@@ -198,7 +221,7 @@ test "compare says which file is wrong, and prints no figures" with scenarios {
 
 test "one offer for the source needs only words and hours, and has no rates to match"
     with scenarios {
-  with_example(() => {
+  with_files(example, () => {
     write_file("offers", `[{"client": "A", "rate": 100, "per": "word", "of": "source"}]`)
     write_file("jobs", "hours,source_words\n2,163")
     output = run_compare().stdout
@@ -210,7 +233,7 @@ test "one offer for the source needs only words and hours, and has no rates to m
 // A word processor may also write bytes that aren't UTF-8, or end the file with a zero.
 test "both commands refuse whatever begins as RTF does" (rest: List<u8>) with scenarios {
   mark = each("", "\u{feff}")
-  with_example(() => {
+  with_files(example, () => {
     write_file("text", concat([mark, `{\rtf`, rest]))
     expect run_command("count text") == refused("text: this is RTF, so save it as plain text")
     expect run_compare() == refused("text: this is RTF, so save it as plain text")
@@ -219,22 +242,15 @@ test "both commands refuse whatever begins as RTF does" (rest: List<u8>) with sc
 
 test "any other text is counted as it stands, with its markup" with scenarios {
   text = each(`See {\rtf1 here}`, ` {\rtf1 begins it}`, `{\rt is not}`, `<p class="a">Go on.</p>`)
-  with_example(() => {
+  with_files(example, () => {
     write_file("text", text)
     expect run_command("count text").stdout.contains("\nWords                           3 ")
     expect run_compare().exit_code == 0
   })
 }
 
-// One offer for 14 words, so that only the history sets the pace.
-fn with_history(jobs: Str, scene: fn()) {
-  with_tool(() => {
-    write_file("text", "Open the lid and add fresh water. Close the lid and press the switch.\n")
-    write_file("offers", `[{"client": "Alder", "rate": 0.2, "per": "word", "of": "source"}]`)
-    write_file("jobs", jobs)
-    scene()
-  })
-}
+// With these 14 words and the one offer, only the history sets the pace.
+const paced_text = "Open the lid and add fresh water. Close the lid and press the switch.\n"
 
 fn paid_at(hourly: Str, pace: Str) -> CommandResult {
   printed("""
@@ -257,65 +273,47 @@ test "a row of totals isn't a job" with scenarios {
     "job,pair,hours,source_words\nOven,en-de,13.5,4200\nTerms,en-de,,11500\nShop,en-de,,26500\n"
       + "Total,,13.5,42200\n,,,\n",
   )
-  with_history(jobs, () => {
+  with_files(Files { text: paced_text, jobs }, () => {
     expect run_compare() == paid_at("62.22", "311 an hour, as in 1 past job")
   })
 }
 
 test "a last job is kept if only some of its figures are sums" with scenarios {
-  with_history("job,hours,source_words\nOven,4,1000\nTerms,6,2000\nShop,11,3000\n", () => {
+  jobs = "job,hours,source_words\nOven,4,1000\nTerms,6,2000\nShop,11,3000\n"
+  with_files(Files { text: paced_text, jobs }, () => {
     expect run_compare() == paid_at("57.14", "286 an hour, as in 3 past jobs")
   })
 }
 
 test "a column headed Language pair keeps the pairs apart" with scenarios {
   jobs = "job,Language pair,hours,source_words\nOven,en-de,10,3000\nShop,en-fr,10,6000\n"
-  with_history(jobs, () => {
+  with_files(Files { text: paced_text, jobs }, () => {
     expect run_compare() == refused("jobs: choose one of these with --pair: en-de, en-fr")
     expect run_compare("--pair en-de") == paid_at("60.00", "300 an hour, as in 1 past job")
   })
 }
 
 test "a Thai text is refused for a client who counts words, and for no other" with scenarios {
-  birke = `{"client": "Birke", "rate": 1.35, "per": "line", "of": "source"}`
-  cedro = `{"client": "Cedro", "rate": 30, "per": "page", "words": 250, "of": "source"}`
-  with_history("hours,source_words\n10,3000\n", () => {
-    write_file("text", "กรุณาอ่านคู่มือก่อนใช้งาน PDF ปิดฝาให้สนิท\n")
-    write_file("offers", "[{birke}, {cedro}]")
+  text = "กรุณาอ่านคู่มือก่อนใช้งาน PDF ปิดฝาให้สนิท\n"
+  birke = offer("Birke", `"rate": 1.35`, per: "line")
+  cedro = offer("Cedro", `"rate": 30, "words": 250`, per: "page")
+  with_files(Files { text, offers: listed([birke, cedro]) }, () => {
     expect run_compare() == refused("text: this script's words can't be counted for Cedro")
 
-    write_file("offers", "[{birke}]")
+    write_file("offers", listed([birke]))
     expect run_compare().stdout.contains("Birke   characters with spaces      32")
     expect run_command("count text").stdout.contains("Words                           3")
   })
 }
 
-// Twenty words, of which five are a repeat.
-const short_text = "Close the lid firmly now. Press the red switch twice. "
-  + "Wait until the light fades. Close the lid firmly now.\n"
-
-// Each offer is by the word, and is given by its client and its other fields.
-fn with_offers(offered: [(Str, Str)], scene: fn()) {
-  entries = offered.map(((client, fields)) => {
-    "\{\"client\": \"{client}\", \"per\": \"word\", {fields}}"
-  })
-
-  with_tool(() => {
-    write_file("text", short_text)
-    write_file("offers", "[{entries.join(",")}]")
-    write_file("jobs", "hours,source_words\n10,1000\n")
-    scene()
-  })
-}
-
 test "offers that pay the same by the hour share a place, whatever their fees" with scenarios {
-  offered = [
-    ("Alder", `"rate": 0.2, "of": "source", "repeat_time": 0, "repeat_discount": 100`),
-    ("Birke", `"rate": 0.25, "of": "source", "extra_minutes": 3`),
-    ("Cedro", `"rate": 0.2, "of": "source"`),
-    ("Dahl", `"rate": 0.3, "of": "source", "extra_minutes": 12`),
-  ]
-  with_offers(offered, () => {
+  offers = listed([
+    offer("Alder", `"rate": 0.2, "repeat_time": 0, "repeat_discount": 100`),
+    offer("Birke", `"rate": 0.25, "extra_minutes": 3`),
+    offer("Cedro", `"rate": 0.2`),
+    offer("Dahl", `"rate": 0.3, "extra_minutes": 12`),
+  ])
+  with_files(Files { offers }, () => {
     expect run_compare() == printed("""
       Offers by estimated earnings per working hour
       #  Client    Per hour   Fee  Billed  Unit         Rate
@@ -354,7 +352,7 @@ test "a time that's out of range is refused, and so is one that's too large" wit
     (`"extra_minutes": -1`, "extra_minutes"),
     (`"extra_minutes": 9223372036854775807`, "a figure is too large"),
   )
-  with_offers([("Alder", `"rate": 0.2, "of": "source", ` + field)], () => {
+  with_files(Files { offers: listed([offer("Alder", `"rate": 0.2, ` + field)]) }, () => {
     result = run_compare()
     expect result.exit_code == 1 and result.stdout == "" and result.stderr.contains(message)
   })
@@ -373,12 +371,12 @@ const jobs_by_client = """
 
 test "--pace-by-client gives a client with two timed jobs in the pair their own pace"
     with scenarios {
-  offered = [
-    ("Alder", `"rate": 0.3, "of": "translation", "repeat_time": 20, "extra_minutes": 6`),
-    ("Birke", `"rate": 0.2, "of": "source"`),
-    ("Cedro", `"rate": 0.18, "of": "source"`),
-  ]
-  with_offers(offered, () => {
+  offers = listed([
+    offer("Alder", `"rate": 0.3, "repeat_time": 20, "extra_minutes": 6`, of: "translation"),
+    offer("Birke", `"rate": 0.2`),
+    offer("Cedro", `"rate": 0.18`),
+  ])
+  with_files(Files { offers }, () => {
     expect run_compare("--pace-by-client")
       == refused("jobs: --pace-by-client needs a column headed client")
 
@@ -413,11 +411,11 @@ test "--pace-by-client gives a client with two timed jobs in the pair their own 
 
 test "without the option, and with the defaults written out, no offer has its own time"
     with scenarios {
-  offered = [
-    ("Alder", `"rate": 0.3, "of": "source", "extra_minutes": 0, "repeat_time": 100`),
-    ("Birke", `"rate": 0.2, "of": "source"`),
-  ]
-  with_offers(offered, () => {
+  offers = listed([
+    offer("Alder", `"rate": 0.3, "extra_minutes": 0, "repeat_time": 100`),
+    offer("Birke", `"rate": 0.2`),
+  ])
+  with_files(Files { offers }, () => {
     write_file("jobs", jobs_by_client)
     expect run_compare("--pair en-de") == printed("""
       Offers by estimated earnings per working hour
@@ -443,8 +441,8 @@ test "without the option, and with the defaults written out, no offer has its ow
 }
 
 test "twenty minutes in a portal put the example's best offer last" with scenarios {
-  with_example(() => {
-    write_file("offers", example_offers.replace(": 70", `: 70, "extra_minutes": 20`))
+  with_files(example, () => {
+    write_file("offers", example.offers.replace(": 70", `: 70, "extra_minutes": 20`))
     expect run_compare("--target 45") == printed("""
       Offers by estimated earnings per working hour
       #  Client    Per hour         Fee     Billed  Unit              Rate
@@ -480,11 +478,9 @@ test "twenty minutes in a portal put the example's best offer last" with scenari
 }
 
 test "a rate for the target is enough both before its fee is rounded and after" with scenarios {
-  offered = [
-    ("Alder", `"rate": 0.2003, "of": "source"`),
-    ("Birke", `"rate": 0.2, "of": "source", "extra_minutes": 1`),
-  ]
-  with_offers(offered, () => {
+  offers =
+    listed([offer("Alder", `"rate": 0.2003`), offer("Birke", `"rate": 0.2, "extra_minutes": 1`)])
+  with_files(Files { offers }, () => {
     expect run_compare("--target 20.02") == printed("""
       Offers by estimated earnings per working hour
       #  Client    Per hour   Fee  Billed  Unit           Rate
@@ -515,7 +511,7 @@ test "a rate for the target is enough both before its fee is rounded and after" 
 }
 
 test "a single offer has a rate for the target, unless that's too large" with scenarios {
-  with_offers([("Alder", `"rate": 0.2, "of": "source"`)], () => {
+  with_files(Files {}, () => {
     expect run_compare("--target 0.01").stdout
       .contains("Alder   source word  est. 0.0003\n\nCounts")
 
@@ -527,29 +523,19 @@ test "a single offer has a rate for the target, unless that's too large" with sc
 
 test "a target that isn't an amount above 0 exits with 2" with scenarios {
   target = each("0", "0.00", "-45", "45.001", "1.000", "1e2", "45,50", "much", "")
-  with_example(() => {
+  with_files(example, () => {
     result = run_compare("--target {target}")
     expect result.exit_code == 2 and result.stdout == "" and result.stderr.contains("target")
   })
 }
 
-fn with_small_job(entries: [Text], scene: fn()) {
-  with_tool(() => {
-    write_file("text", short_text)
-    write_file("offers", "[{entries.join(",")}]")
-    write_file("jobs", "hours,source_words,translated_words\n2,300,330\n3,200,220\n")
-    scene()
-  })
-}
-
-// Each needs its last fields and its closing brace.
-const alder_with = `{"client": "Alder", "per": "word", "of": "source", `
-
-const birke_with =
-  `{"client": "Birke", "rate": 1.35, "per": "line", "of": "source", "round_up_to": 1, `
+// She does 100 words an hour, and a translation has a tenth more of them.
+const two_jobs = "hours,source_words,translated_words\n2,300,330\n3,200,220\n"
 
 test "a raised fee is marked, and explained under the ranking" with scenarios {
-  with_small_job([birke_with + `"minimum_fee": 30}`], () => {
+  offers =
+    listed([offer("Birke", `"rate": 1.35, "round_up_to": 1, "minimum_fee": 30`, per: "line")])
+  with_files(Files { offers, jobs: two_jobs }, () => {
     expect run_compare() == printed("""
       Offers by estimated earnings per working hour
       #  Client     Per hour         Fee  Billed  Unit         Rate
@@ -567,8 +553,9 @@ test "a raised fee is marked, and explained under the ranking" with scenarios {
 }
 
 test "a minimum is compared with the fee after its discount" with scenarios {
-  terms = `"rate": 0.2, "repeat_discount": 70, "minimum_fee": 3.31, "extra_minutes": 18}`
-  with_small_job([alder_with + terms], () => {
+  terms = `"rate": 0.2, "repeat_discount": 70, "minimum_fee": 3.31, "extra_minutes": 18`
+  offers = listed([offer("Alder", terms)])
+  with_files(Files { offers, jobs: two_jobs }, () => {
     expect run_compare() == printed("""
       Offers by estimated earnings per working hour
       #  Client   Per hour        Fee  Billed  Unit         Rate
@@ -587,7 +574,8 @@ test "a minimum is compared with the fee after its discount" with scenarios {
 }
 
 test "a fee that rounds to its minimum isn't raised" with scenarios {
-  with_small_job([alder_with + `"rate": 0.1998, "minimum_fee": 4}`], () => {
+  offers = listed([offer("Alder", `"rate": 0.1998, "minimum_fee": 4`)])
+  with_files(Files { offers, jobs: two_jobs }, () => {
     expect run_compare() == printed("""
       Offers by estimated earnings per working hour
       #  Client    Per hour   Fee  Billed  Unit           Rate
@@ -604,7 +592,8 @@ test "a fee that rounds to its minimum isn't raised" with scenarios {
 }
 
 test "a rate for the target leaves out a minimum that would earn it" with scenarios {
-  with_small_job([alder_with + `"rate": 0.1234, "minimum_fee": 1250.5}`], () => {
+  offers = listed([offer("Alder", `"rate": 0.1234, "minimum_fee": 1250.5`)])
+  with_files(Files { offers, jobs: two_jobs }, () => {
     expect run_compare("--target 45") == printed("""
       Offers by estimated earnings per working hour
       #  Client       Per hour            Fee  Billed  Unit           Rate
@@ -626,12 +615,12 @@ test "a rate for the target leaves out a minimum that would earn it" with scenar
 }
 
 test "a minimum that's below the fee changes nothing" with scenarios {
-  entries: List<Text> = [
-    birke_with + `"minimum_fee": 0}`,
-    alder_with + `"rate": 0.2, "minimum_fee": 3.99}`,
-    `{"client": "Cedro", "rate": 0.15, "per": "word", "of": "translation"}`,
-  ]
-  with_small_job(entries, () => {
+  offers = listed([
+    offer("Birke", `"rate": 1.35, "round_up_to": 1, "minimum_fee": 0`, per: "line"),
+    offer("Alder", `"rate": 0.2, "minimum_fee": 3.99`),
+    offer("Cedro", `"rate": 0.15`, of: "translation"),
+  ])
+  with_files(Files { offers, jobs: two_jobs }, () => {
     expect run_compare("--target 45") == printed("""
       Offers by estimated earnings per working hour
       #  Client    Per hour        Fee      Billed  Unit             Rate
@@ -671,17 +660,18 @@ test "a minimum that's out of range is refused, and so is one that's too large" 
     ("30.005", "minimum_fee"),
     ("90000000000000000", "a figure is too large"),
   )
-  with_small_job([alder_with + `"rate": 0.2, "minimum_fee": ` + minimum + "}"], () => {
+  offers = listed([offer("Alder", `"rate": 0.2, "minimum_fee": ` + minimum)])
+  with_files(Files { offers, jobs: two_jobs }, () => {
     result = run_compare()
     expect result.exit_code == 1 and result.stdout == "" and result.stderr.contains(message)
   })
 }
 
 test "minimums reorder the example, and a translation's is still an estimate" with scenarios {
-  with_example(() => {
+  with_files(example, () => {
     write_file(
       "offers",
-      example_offers
+      example.offers
         .replace("1.35", `1.35, "minimum_fee": 30`)
         .replace("1500", `1500, "minimum_fee": 35`),
     )
@@ -707,16 +697,12 @@ test "minimums reorder the example, and a translation's is still an estimate" wi
 // Returns the fees in the order of the ranking. A pays nothing for repeats, B has no discount, and
 // C pays by the character, with half off for repeats.
 fn fees_for(text: Str) -> Text {
-  write_file("text", text)
-  write_file("jobs", "source_words,hours\n1000,4\n")
-  write_file(
-    "offers",
-    `
-      [{"client": "A", "rate": 0.2, "per": "word", "of": "source", "repeat_discount": 100},
-       {"client": "B", "rate": 0.15, "per": "word", "of": "source"},
-       {"client": "C", "rate": 0.03, "per": "character", "of": "source", "repeat_discount": 50}]
-      `,
-  )
+  offers = listed([
+    offer("A", `"rate": 0.2, "repeat_discount": 100`),
+    offer("B", `"rate": 0.15`),
+    offer("C", `"rate": 0.03, "repeat_discount": 50`, per: "character"),
+  ])
+  write_files(Files { text, offers, jobs: "source_words,hours\n1000,4\n" })
 
   output = run_compare().stdout
   fees = output.lines()[2..5].map(row => {
@@ -1070,9 +1056,8 @@ fn history_of(bids: [Bid]) -> Text {
 
 fn expect_model(offered: [Terms], is_by_client: Bool = false, target: Positive? = none) {
   var bids = List.filled_by(offered.size, at => Bid { client: "C{at}", terms: offered[at] })
-  write_file("text", model_text)
-  write_file("jobs", history_of(bids))
-  write_file("offers", "[{bids.map(bid => bid.entry()).join(",")}]")
+  offers = listed(bids.map(bid => bid.entry()))
+  write_files(Files { text: model_text, offers, jobs: history_of(bids) })
   var options: Text = if is_by_client { "--pace-by-client" } else { "" }
   if target is some(cents) {
     options.add(" --target {decimal(cents, 2).replace(",", "")}")
@@ -1177,9 +1162,8 @@ fn expect_refusal_by_script(written: [Written], offered: [Rules], is_translation
     Bid { client: "C{at}", terms: Terms { rules: offered[at], is_translation } }
   })
 
-  write_file("text", "1 {written.map(it => it.text).join("")}")
-  write_file("jobs", model_jobs)
-  write_file("offers", "[{bids.map(bid => bid.entry()).join(",")}]")
+  text = "1 {written.map(it => it.text).join("")}"
+  write_files(Files { text, offers: listed(bids.map(bid => bid.entry())), jobs: model_jobs })
 
   is_unspaced = written.sum(it => it.unspaced) > written.sum(it => it.others)
   if is_unspaced and bids.first_where(bid => bid.terms.counted() == "word") is some(bid) {
