@@ -54,3 +54,11 @@ test "a column headed Language pair keeps the pairs apart" with scenarios {
     expect run_compare("--pair en-de") == paid_at("60.00", "300 an hour, as in 1 past job")
   })
 }
+
+test "a wrong figure is reported on its line, below a blank one and beside other columns"
+    with scenarios {
+  with_files(Files { jobs: "note,hours,note,source_words\na,2,b,600\n\nc,3,d,many\n" }, () => {
+    result = run_compare()
+    expect result.exit_code == 1 and result.stdout == "" and result.stderr.contains("line 4")
+  })
+}
