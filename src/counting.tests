@@ -1,3 +1,5 @@
+import ./characters { kinds_of }
+
 const split_words: Measure = :words(WordRules { splits_at_hyphens: true })
 
 fn count(measure: Measure, text: Str) -> Int { measure.count(kinds_of(text)) }

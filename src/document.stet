@@ -1,6 +1,8 @@
 // The text to translate, as sentences that know whether they've appeared before.
 import unicode
-import ./counting { Kind, Measure, count_by_rules }
+import ./characters { Kind, kinds_of }
+import ./counting { Measure, count_by_rules }
+import ./marks
 import ./paragraphs { Layout }
 import ./sentences
 
@@ -31,7 +33,7 @@ pub fn Document.read(text: Str, layout: Layout) -> Document {
   claim if sentences_in(text, layout) returns written {
     result.sentences.size == written.size and every at in 0..written.size {
       result.sentences[at].wording == wording_of(written[at])
-        and result.sentences[at].kinds == counting.kinds_of(written[at])
+        and result.sentences[at].kinds == kinds_of(written[at])
     }
   }
 
@@ -54,7 +56,7 @@ fn Document.of_sentences(written: [Text]) -> Document {
   claim result.sentences.size == written.size
   claim every at in 0..written.size {
     result.sentences[at].wording == wording_of(written[at])
-      and result.sentences[at].kinds == counting.kinds_of(written[at])
+      and result.sentences[at].kinds == kinds_of(written[at])
   }
 
   var marked = List<Sentence>(), seen = Set<Text>()
@@ -65,7 +67,7 @@ fn Document.of_sentences(written: [Text]) -> Document {
 
     wording = wording_of(text)
     is_repeat = not seen.add(key_of(wording))
-    marked.push(Sentence { wording, kinds: counting.kinds_of(text), is_repeat })
+    marked.push(Sentence { wording, kinds: kinds_of(text), is_repeat })
   }
 
   Document { sentences: marked }
@@ -74,8 +76,8 @@ fn Document.of_sentences(written: [Text]) -> Document {
 // It doesn't matter how the words are spaced, or how their accents are encoded.
 fn wording_of(sentence: Str) -> Text { unicode.nfc(unicode.words(sentence).join(" ")) }
 
-// The half-width ｡ matches 。, though the list of repeats shows it as it's written.
-fn key_of(wording: Str) -> Text { wording.replace("｡", "。") }
+// A stop's width doesn't matter either, though the list of repeats shows it as it's written.
+fn key_of(wording: Str) -> Text { marks.widen_ideographic_stops(wording) }
 
 pub fn Document.count(self, measure: Measure) -> Count {
   // Each sentence is counted once, on the side where it belongs.
@@ -105,24 +107,26 @@ pub spec fn Document.has_new_word(self) -> Bool {
 // Thai, Lao, Khmer and Burmese have no spaces between words, so a whole sentence may count as one.
 pub fn Document.has_uncountable_words(self) -> Bool {
   // Most texts have none of these scripts, and this is much quicker than counting their letters.
-  if not @sentences.any(it => it.wording.chars.any(c => is_in_unspaced_script(c))) { return false }
+  if not @sentences.any(it => it.wording.chars.any(c => is_in_uncountable_script(c))) {
+    return false
+  }
 
-  var letters: Size = 0, unspaced: Size = 0
+  var letters: Size = 0, uncountable: Size = 0
   for sentence in @sentences {
     for grapheme in unicode.graphemes(sentence.wording) {
       c = grapheme.chars.first() else panic("a grapheme isn't empty")
       if not unicode.is_letter(c) { continue }
 
       letters += 1
-      if is_in_unspaced_script(c) { unspaced += 1 }
+      if is_in_uncountable_script(c) { uncountable += 1 }
     }
   }
 
-  unspaced * 2 > letters
+  uncountable * 2 > letters
 }
 
 // Thai comes first in Unicode, so the characters before it needn't be looked up.
-fn is_in_unspaced_script(c: Char) -> Bool {
+fn is_in_uncountable_script(c: Char) -> Bool {
   c >= 'ก' and unicode.script(c) is :thai | :lao | :khmer | :myanmar
 }
 

@@ -441,7 +441,7 @@ test "counts match a model that knows the sentences" (samples: List<(Sample, Boo
 // The model counts each paragraph whole, and knows nothing of sentences.
 fn counts_add_up(text: Str, layout: Layout) -> Bool {
   document = Document.read(text, layout)
-  whole = paragraphs.paragraphs_of(text, layout).map(paragraph => counting.kinds_of(paragraph))
+  whole = paragraphs.paragraphs_of(text, layout).map(paragraph => kinds_of(paragraph))
   every_measure().all(measure => {
     document.count(measure).total() == whole.sum(kinds => Int(measure.count(kinds)))
   })
@@ -530,8 +530,8 @@ test "a half-width stop is read as a full-width one, even where a text has both"
 // This is what the proof of `counting.sentences_add_up` takes as given.
 test "a paragraph is cut only between characters, and between words" (edges: List<Edge>) {
   paragraph = edges.map(edge => edge.text).join(each("", "? ", "。", "る．", "雨?", "。」「"))
-  cut = sentences.sentences_of(paragraph).map(sentence => counting.kinds_of(sentence))
-  expect cut.flat_map(kinds => kinds) == counting.kinds_of(paragraph)
+  cut = sentences.sentences_of(paragraph).map(sentence => kinds_of(sentence))
+  expect cut.flat_map(kinds => kinds) == kinds_of(paragraph)
   for at in 1..cut.size {
     expect cut[at - 1].last_where(kind => kind != :symbol) is some(:space | :wide_stop | :ideograph)
   }

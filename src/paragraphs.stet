@@ -1,6 +1,7 @@
 // Recovers a file's paragraphs, so that the way it was saved or wrapped doesn't change a count.
 import unicode
-import ./counting { cut_last_character, is_wide_comma, is_wide_stop, kind_of }
+import ./characters { cut_last_character, kind_of }
+import ./marks
 
 pub type Layout =
   | wrapped  // only a blank line ends a paragraph
@@ -27,7 +28,7 @@ pub fn paragraphs_of(text: Str, layout: Layout) -> List<Text> {
 
     paragraph.add(line)
     (telling, _) = unicode.split_suffix_where(line, c => is_neutral(c))
-    before = telling.last_bytes(4).chars.last() else before
+    before = telling.chars.next_back() else before
     is_mid_word = unicode.trim(written).ends_with(soft_hyphen) or ends_in_hyphenated_word(line)
   }
 
@@ -91,16 +92,17 @@ fn needs_space(before: Char?, after: Char?) -> Bool {
   match (before, after) {
     (some(last), some(first)) => not (is_wide_pause(last)
       or is_wide_pause(first)
-      or (is_unspaced(last) and is_unspaced(first)))
-    (some(only), none) | (none, some(only)) => not is_unspaced(only)
+      or (is_chinese_or_japanese(last) and is_chinese_or_japanese(first)))
+    (some(only), none) | (none, some(only)) => not is_chinese_or_japanese(only)
     (none, none) => true
   }
 }
 
 // These have no space beside them, even next to a Latin word.
-fn is_wide_pause(c: Char) -> Bool { is_wide_stop(c) or is_wide_comma(c) }
+fn is_wide_pause(c: Char) -> Bool { marks.is_wide_stop(c) or marks.is_wide_comma(c) }
 
-fn is_unspaced(c: Char) -> Bool {
+// The ranges add their punctuation, and the full-width letters and digits.
+fn is_chinese_or_japanese(c: Char) -> Bool {
   kind_of(c) == :ideograph or c is '\u{3001}'..='\u{30ff}' | '\u{ff01}'..='\u{ff65}'
 }
 

@@ -1,7 +1,7 @@
 // Splits a paragraph into sentences. A false break is the costly mistake: it would make the start
 // of "Ask Dr. Jones." a repeat after "Ask Dr. Smith.". So a doubtful break isn't taken.
 import unicode
-import ./counting { cut_last_character, is_wide_stop, kind_of }
+import ./characters { cut_last_character, is_letter_or_digit, kind_of, kinds_of }
 import ./marks
 
 // Those that `is_short_form` wouldn't know by their shape.
@@ -94,7 +94,7 @@ fn is_clean_cut(paragraph: Str, at: Int) -> Bool {
 
 // The paragraph is in two parts, and the rest begins with c.
 fn Position.after(self, c: Char, before: Str, rest: Str, awaited: Char?) -> Position {
-  if is_wide_stop(c) or acts_as_wide_stop(c, before, rest) { return :after_wide_stop }
+  if marks.is_wide_stop(c) or acts_as_wide_stop(c, before, rest) { return :after_wide_stop }
   if marks.is_stop(c) { return :after_stop }
 
   match self {
@@ -109,18 +109,20 @@ fn Position.after(self, c: Char, before: Str, rest: Str, awaited: Char?) -> Posi
   }
 }
 
-// Anywhere else these may be in a number or a name, and several of ． make an ellipsis.
+// Anywhere else these may be in a number or a name, and several periods make an ellipsis.
 fn acts_as_wide_stop(c: Char, before: Str, rest: Str) -> Bool {
-  match c {
-    '．' => last_ideograph(before) is some(last)
+  if marks.is_full_width_period(c) {
+    return last_ideograph(before) is some(last)
       and unicode.script(last) == :hiragana
-      and not rest.starts_with("．．")
-    '?' | '!' if rest[1..].chars.first() is some(next) and kind_of(next) == :ideograph => {
-      (text, _) = unicode.split_suffix_where(before, mark => marks.is_question_or_exclamation(mark))
-      last_ideograph(text) is not none
-    }
-    else => false
+      and rest.chars.get(1) != c
   }
+
+  if c is '?' | '!' and rest.chars.get(1) is some(next) and kind_of(next) == :ideograph {
+    (text, _) = unicode.split_suffix_where(before, mark => marks.is_question_or_exclamation(mark))
+    return last_ideograph(text) is not none
+  }
+
+  false
 }
 
 // Returns the text's last character, if it's Chinese or Japanese.
@@ -161,7 +163,8 @@ fn surely_ends(piece: Str, next: Str) -> Bool {
 
   // Any other stop may be inside a quote that the sentence goes on from: "Stop!" Ann said.
   closer = unicode.trim(tail).chars.last() else return not begins_with_lone_quote(next)
-  stop is '。' | '｡' | '．' and is_between_quotes(closer, next)
+  (marks.is_ideographic_stop(stop) or marks.is_full_width_period(stop))
+    and is_between_quotes(closer, next)
 }
 
 // A straight quote is doubtful, since it may open or close.
@@ -202,7 +205,7 @@ fn joined_ending(word: Str) -> Text? {
     return none
   }
 
-  kinds = counting.kinds_of(word)
+  kinds = kinds_of(word)
   if kinds is [:letter, :hyphen, :letter, :letter, :letter, :letter] { return none }  // E-Mail
 
   characters = unicode.graphemes(word).list()
@@ -263,5 +266,3 @@ fn begins_with_lone_quote(text: Str) -> Bool {
 fn begins_with_word(text: Str) -> Bool {
   text.chars.first_where(c => c.is_space() or is_letter_or_digit(c)) is some(c) and not c.is_space()
 }
-
-fn is_letter_or_digit(c: Char) -> Bool { kind_of(c) is :letter | :ideograph }
