@@ -75,7 +75,7 @@ test "the encoding of accents never changes where a sentence ends" {
   }
 }
 
-table Piece | text: Str {
+table Edge  | text: Str {
   word      | "water"
   name      | "Smith"
   title     | "Dr"
@@ -87,8 +87,8 @@ table Piece | text: Str {
   accent    | "\u{301}"
 }
 
-test "the sentences are the whole paragraph" (pieces: List<Piece>) {
-  paragraph = pieces.map(piece => piece.text).join("")
+test "the sentences are the whole paragraph" (edges: List<Edge>) {
+  paragraph = edges.map(edge => edge.text).join("")
   expect sentences_of(paragraph).join("") == paragraph
 }
 
