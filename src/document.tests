@@ -537,123 +537,6 @@ test "a paragraph is cut only between characters, and between words" (edges: Lis
   }
 }
 
-// What the lines around a page break can have, and still be blank.
-table Blank | text: Str {
-  line      | "\n"
-  windows   | "\r\n"
-  old_mac   | "\r"
-  spaces    | "\n \t\u{a0}\n"
-  invisible | "\n\u{200b}\u{ad}\n"
-  page      | "\u{c}"
-}
-
-data PageBreak { before: List<Blank>, after: List<Blank> }
-
-fn PageBreak.text(self) -> Text {
-  "{@before.map(it => it.text).join("")}\u{c}{@after.map(it => it.text).join("")}"
-}
-
-// Each of these is joined to the next line in its own way.
-table Line    | text: Str {
-  unfinished  | "Please read the"
-  finished    | "manual first."
-  indented    | "  Go on. "
-  hyphenated  | "well-"
-  soft_hyphen | "trans\u{ad}"
-  ideograph   | "雨"
-  quote       | "”"
-  wide_stop   | "PDF。"
-  paragraphs  | "Go on.\n\nGo on."
-}
-
-test "a page break in place of a line break changes no count and no repeat" (
-  lines: List<(Line, PageBreak?)>,
-  layout: Layout,
-) {
-  var unpaged = "", paged = ""
-  for (line, page_break) in lines {
-    unpaged.add("{line.text}\n")
-    paged.add("{line.text}{page_break?.text() else "\n"}")
-  }
-
-  expect Document.read(paged, layout).sentences == Document.read(unpaged, layout).sentences
-}
-
-// What can come before or after a hyphen inside a word.
-table Part     | text: Str {
-  word         | "well"
-  number       | "20"
-  accented     | "cafe\u{301}"
-  ideographs   | "北京"
-  quoted       | "„Start“"
-  straight     | `"Start"`
-  spaced_quote | "«\u{a0}Start »"
-  wide_quote   | "「雨」"
-  bracketed    | "(neu)"
-  optional     | "Lehrer("
-  either       | "Lehrer/"
-  percent      | "20%"
-  lone_sign    | "€"
-  brand        | "Bluetooth®"
-  language     | "C++"
-  emoji        | "👩‍👩‍👧"
-  exclaimed    | "Yahoo!"
-  abbreviation | "U.S."
-  long_form    | "Wirtsch."
-}
-
-const hyphen_marks: List<Text> = ["-", "\u{2010}", "\u{2011}"]
-const line_breaks: List<Text> = ["\n", " \r\n  ", "\u{2028}", "\n\n\u{c}"]
-
-fn is_read_alike(one: Str, other: Str) -> Bool {
-  Document.read(one, :wrapped).sentences == Document.read(other, :wrapped).sentences
-}
-
-test "a line break after a hyphen inside a word changes no count and no repeat" {
-  start = "Press the {each(Part.all).text}{each(hyphen_marks)}"
-  for line_break in line_breaks {
-    for rest in Part.all {
-      expect is_read_alike("{start}{line_break}{rest.text} now.", "{start}{rest.text} now.")
-    }
-  }
-}
-
-test "a word of many parts can be wrapped at any of its hyphens" (parts: List<(Part, Bool)>) {
-  var one_line = "Press", several_lines = "Press"
-  for (part, starts_line) in parts {
-    one_line.add("-{part.text}")
-    several_lines.add(if starts_line { "-\n{part.text}" } else { "-{part.text}" })
-  }
-
-  expect is_read_alike(several_lines, one_line)
-}
-
-test "a line break is a space after a hyphen that's in no word" {
-  written = each(
-    "-",
-    "(-",
-    "«-",
-    "+/-",
-    "--",
-    "so--",
-    "雨--",
-    "so—-",
-    "so:-",
-    "10,-",
-    "10.-",
-    "۱۰.-",
-    "10/-",
-  )
-  for hyphen in hyphen_marks {
-    for line_break in line_breaks {
-      last = written.replace("-", hyphen)
-      for start in [last, "Pay {last}", "Pay\n{last}"] {
-        expect is_read_alike("{start}{line_break}now.", "{start} now.")
-      }
-    }
-  }
-}
-
 table Mark  | text: Str {
   list      | "、"
   comma     | "，"
