@@ -1,4 +1,4 @@
-fn words(text: Str) -> Count { Document.read(text, :wrapped).count(counting.plain_words) }
+import ./samples { expect_new_then_repeated, short_words, words }
 
 test "only the later appearances of a sentence are repeats" {
   expect words("Close the lid. Now wait. Close the lid.\n\nClose the lid.")
@@ -27,120 +27,8 @@ test "no part of a new sentence is a repeat" {
   expect words("Clean the\nMachine.\n\nUnplug the\nMachine.").repeated == 0
 }
 
-test "a title or an ordinal doesn't make the start of a new sentence a repeat" {
-  start = each(
-    "ASK DR.",
-    "Ask the expert—Dr.",
-    "Ask ex-Gov.",
-    "Ask Hans-J.",
-    "Chiedi all'avv.",
-    "请联系Dr.",
-    "Ask prof.",
-    "Wir lesen zum 100.",
-  )
-  expect words("{start} Smith. {start} Jones.").repeated == 0
-}
-
 test "a quoted question doesn't make the start of a new sentence a repeat" {
   expect words("« Pourquoi ? », Marie demanda. « Pourquoi ? », Paul répéta.").repeated == 0
-}
-
-// Two sentences that begin alike are both new, and are both repeats when they come again.
-fn expect_new_then_repeated(start: Str) {
-  both = "{start} Smith came today. {start} Jones left today."
-  once = words(both)
-  expect once.repeated == 0
-  expect words("{both} {both}") == Count { first: once.first, repeated: once.first }
-}
-
-// Initials, titles and other abbreviations, and ordinals.
-const short_forms: List<Text> = [
-  "J", "É", "Ж", "Dr", "Mrs", "Capt", "Тов", "vs", "approx", "prof", "avv", "ul", "Assoc", "проф",
-  "пр", "e.g", "3", "13", "100", "XIV", "XLVIII",
-]
-
-test "a short form never gets new text discounted, whatever its case or what's joined to it" {
-  before = each(" ", " (", " «", "(", "—", "–", "-", "\u{2011}", "/", "'", "’", "…", "：", "雨")
-  for form in short_forms {
-    for written in [form, unicode.upper(form), unicode.nfd(form)] {
-      expect_new_then_repeated("Then{before}{written}.")
-    }
-  }
-}
-
-const numerals: List<(Int, Text)> = [
-  (1000, "M"),
-  (900, "CM"),
-  (500, "D"),
-  (400, "CD"),
-  (100, "C"),
-  (90, "XC"),
-  (50, "L"),
-  (40, "XL"),
-  (10, "X"),
-  (9, "IX"),
-  (5, "V"),
-  (4, "IV"),
-  (1, "I"),
-]
-
-fn in_roman(number: Int) -> Text {
-  (value, numeral) = numerals.first_where(((size, _)) => size <= number) else return ""
-  numeral + in_roman(number - value)
-}
-
-// Moves each character as far along in Unicode as it is from one character to the other.
-fn shifted(text: Str, from: Char, to: Char) -> Text {
-  text.chars
-    .map(c => "{Char.of(u32(Int(c) - Int(from) + Int(to))) else panic("no such character")}")
-    .join("")
-}
-
-// Two items with one ordinal are both new, whether they begin a paragraph or follow a sentence.
-fn expect_kept_with_its_sentence(ordinal: Str) {
-  expect words("{ordinal}Open the tap.\n\n{ordinal}Close the lid.").repeated == 0
-
-  text = Document.read("Now wait. {ordinal}Open it.\n\nNow wait. {ordinal}Close it.", :wrapped)
-  expect text.repeats().all((wording, _) => wording == "Now wait.")
-}
-
-test "no Roman ordinal is discounted apart from its sentence" {
-  for number in 1..=3999 { expect_kept_with_its_sentence("{in_roman(number)}. ") }
-  for number in 1..=39 {
-    for numeral in [in_roman(number), unicode.lower(in_roman(number))] {
-      separate = numeral.replace("X", "Ⅹ").replace("x", "ⅹ").replace("II", "Ⅱ").replace("ii", "ⅱ")
-      for written in [numeral, separate, shifted(numeral, 'A', 'Ａ'), "({numeral})"] {
-        expect_kept_with_its_sentence("{written}. ")
-      }
-    }
-  }
-}
-
-test "no ordinal of up to three digits is discounted apart from its sentence, in any script" {
-  for code in 0..0x20000 {
-    if Char.of(u32(code)) is some(zero) and unicode.digit_value(zero) == 0 {
-      for number in ["7", "12", "100", "999"] {
-        expect_kept_with_its_sentence("{shifted(number, '0', zero)}. ")
-      }
-    }
-  }
-}
-
-test "an ordinal isn't discounted apart from its sentence, whichever full stop it has" {
-  stop = each(". ", "°. ", "। ", "۔ ", "። ", "։ ", "。", "。 ", "｡", "．")
-  for ordinal in ["1", "12", "১২", "۱۲۳", "１２", "XIV", "ii", "• 3"] {
-    expect_kept_with_its_sentence("{ordinal}{stop}")
-  }
-}
-
-test "a word or a number that's no ordinal still ends a sentence" {
-  last =
-    each("civil", "mix", "vivi", "xli", "iiii", "MIMIC", "VIVID", "۱۹۹۹", "۱٬۰۰۰", "१०:३०", "10²")
-  expect words("Go on.\n\nNow {last}. Go on.").repeated == 2
-}
-
-test "another script's full stop ends a sentence after a number that doesn't begin it" {
-  expect words("Go on.\n\n{each("Now 12", "No. 12", "1999")}{each("。", "। ")}Go on.").repeated == 2
 }
 
 test "a quoted question never gets new text discounted, however the quote is closed" {
@@ -169,12 +57,6 @@ test "a sentence can begin with an opening quote or bracket" {
   expect words("{quoted}\n\nNow wait. {quoted}").repeated == 2
 }
 
-test "an ordinary word ends a sentence, whatever is joined to it" {
-  last =
-    each("and/or", "well-known", "U-Bahn", "it—gently", "l'eau", "isn't", "Ann’s", "10:30", "1,000")
-  expect words("Go on.\n\nNow {last}. Go on.").repeated == 2
-}
-
 // Three copies on one line are one sentence, which is repeated twice.
 fn expect_copies_found(sentence: Str, gap: Str = " ") {
   text = Document.read("{sentence}{gap}".repeat(3), :wrapped)
@@ -195,7 +77,7 @@ const gaps: List<Text> = ["", " ", "\u{a0}", "\u{202f}"]
 
 test "a full stop after a closing quote ends a sentence, whatever is in the quote" {
   (open, close) = each(quotes)
-  for last in short_forms + ["OK", "Enregistrer", "etc.", "why?", "20 %"] {
+  for last in short_words + ["OK", "Enregistrer", "etc.", "why?", "20 %"] {
     for gap in gaps {
       expect_copies_found("Then {open}{gap}{last}{gap}{close}.")
       expect_copies_found("Then (see {open}{gap}{last}{gap}{close}).")
@@ -205,7 +87,7 @@ test "a full stop after a closing quote ends a sentence, whatever is in the quot
 
 test "a full stop after a sign ends a sentence, whatever is before the sign" {
   sign = each("€", "$", "£", "₹", "%", "‰", "％", "٪", "°", "+", "#", "®", "™\u{fe0f}")
-  for last in short_forms + ["1250", "12.50", "Bluetooth"] {
+  for last in short_words + ["1250", "12.50", "Bluetooth"] {
     for gap in gaps {
       expect_copies_found("Then {last}{gap}{sign}.")
       expect_copies_found("Then (or {last}{gap}{sign}).")
