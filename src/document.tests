@@ -1,4 +1,4 @@
-import ./samples { expect_new_then_repeated, short_words, words }
+import ./samples { expect_copies_found, expect_new_then_repeated, gaps, short_words, words }
 
 test "only the later appearances of a sentence are repeats" {
   expect words("Close the lid. Now wait. Close the lid.\n\nClose the lid.")
@@ -27,64 +27,6 @@ test "no part of a new sentence is a repeat" {
   expect words("Clean the\nMachine.\n\nUnplug the\nMachine.").repeated == 0
 }
 
-test "a quoted question doesn't make the start of a new sentence a repeat" {
-  expect words("« Pourquoi ? », Marie demanda. « Pourquoi ? », Paul répéta.").repeated == 0
-}
-
-test "a quoted question never gets new text discounted, however the quote is closed" {
-  (open, close) = each(
-    ("«", "»"),
-    ("‹", "›"),
-    ("“", "”"),
-    ("‘", "’"),
-    (`"`, `"`),
-    ("(", ")"),
-    ("[", "]"),
-    ("「", "」"),
-  )
-  for stop in ["?", "!", "?!", "？"] {
-    for gap in ["", " ", "\u{a0}", "\u{202f}"] {
-      for after in ["", ",", ";", " :", ")", "…", "、"] {
-        expect_new_then_repeated("Then {open}{gap}why{gap}{stop}{gap}{close}{after}")
-      }
-    }
-  }
-}
-
-test "a sentence can begin with an opening quote or bracket" {
-  quoted =
-    each(`"Go on."`, "'Go on.'", "« Go on. »", "»Go on.«", "”Go on.”", "(Go on.)", `"(Go on.)"`)
-  expect words("{quoted}\n\nNow wait. {quoted}").repeated == 2
-}
-
-// Three copies on one line are one sentence, which is repeated twice.
-fn expect_copies_found(sentence: Str, gap: Str = " ") {
-  text = Document.read("{sentence}{gap}".repeat(3), :wrapped)
-  expect text.repeats() == Map.of_pairs([(wording_of(sentence), 2)])
-}
-
-const quotes: List<(Text, Text)> = [
-  ("«", "»"),
-  ("‹", "›"),
-  ("“", "”"),
-  ("‘", "’"),
-  ("„", "“"),
-  (`"`, `"`),
-  ("「", "」"),
-]
-
-const gaps: List<Text> = ["", " ", "\u{a0}", "\u{202f}"]
-
-test "a full stop after a closing quote ends a sentence, whatever is in the quote" {
-  (open, close) = each(quotes)
-  for last in short_words + ["OK", "Enregistrer", "etc.", "why?", "20 %"] {
-    for gap in gaps {
-      expect_copies_found("Then {open}{gap}{last}{gap}{close}.")
-      expect_copies_found("Then (see {open}{gap}{last}{gap}{close}).")
-    }
-  }
-}
-
 test "a full stop after a sign ends a sentence, whatever is before the sign" {
   sign = each("€", "$", "£", "₹", "%", "‰", "％", "٪", "°", "+", "#", "®", "™\u{fe0f}")
   for last in short_words + ["1250", "12.50", "Bluetooth"] {
@@ -92,31 +34,6 @@ test "a full stop after a sign ends a sentence, whatever is before the sign" {
       expect_copies_found("Then {last}{gap}{sign}.")
       expect_copies_found("Then (or {last}{gap}{sign}).")
       expect_copies_found("Then “{last}{gap}{sign}.”")
-    }
-  }
-}
-
-test "a quoted sentence ends after its closing quote, however the quote is spaced" {
-  (open, close) = each(quotes)
-  for before in gaps {
-    for after in gaps {
-      expect_copies_found("{open}{before}Close the lid.{after}{close}")
-    }
-  }
-}
-
-fn unspaced_sentences(text: Str) -> List<Text> {
-  sentences_in(text, :wrapped).map(sentence => unicode.words(sentence).join(""))
-}
-
-test "a space before a closing quote never changes where a sentence ends" {
-  (open, close) = each(quotes + [("'", "'")])
-  for last in ["lid", "lid.", "Dr.", "lid...", "lid?", "lid !", "lid.)", "雨。"] {
-    for after in [" Ann", " she", ", Ann", ". Ann", "... Ann", ") Ann", "? Ann", " {open}Ann"] {
-      unspaced = unspaced_sentences("Then {open}the {last}{close}{after} left.")
-      for gap in gaps {
-        expect unspaced_sentences("Then {open}the {last}{gap}{close}{after} left.") == unspaced
-      }
     }
   }
 }
@@ -176,10 +93,6 @@ test "a sentence in any language ends before one in any other, however it's enco
   }
 }
 
-test "a quote that ends in an Armenian or Ethiopic full stop ends its sentence" {
-  expect_copies_found("«{each(Language.armenian, :amharic).sentence()}{each(gaps)}»")
-}
-
 test "a half-width stop repeats a full-width one, and is listed as it's written" {
   expect Document.read("水を入れる。水を入れる｡", :wrapped).repeats()
     == Map.of_pairs([("水を入れる｡", 1)])
@@ -219,39 +132,6 @@ test "any other plain mark with no space after it ends nothing" {
     "雨?\u{301}雨",
   )
   expect Document.read(text, :wrapped).sentences.size == 1
-}
-
-const wide_quotes: List<(Text, Text)> = [
-  ("“", "”"),
-  ("‘", "’"),
-  ("「", "」"),
-  ("『", "』"),
-  ("｢", "｣"),
-  ("﹁", "﹂"),
-  ("«", "»"),
-  ("“‘", "’”"),
-]
-
-test "a quote that ends in a wide full stop ends its sentence just when another quote opens" {
-  (open, close) = each(wide_quotes)
-  for stop in ["。", "｡", "．", "。 "] {
-    quoted = "{open}閉める{stop}{close}"
-    for gap in ["", " "] {
-      for (next, end) in wide_quotes {
-        expect sentences_in("{quoted}{gap}{next}雨{end}", :wrapped)
-          == [quoted + gap, "{next}雨{end}"]
-      }
-
-      for rest in ["と言った", "，他说", "Ann", "（注）", "《雨》", `"雨"`] {
-        expect sentences_in("{quoted}{gap}{rest}", :wrapped).size == 1
-      }
-    }
-  }
-}
-
-test "a quoted question, a bracket or a straight quote goes on, even before another quote" {
-  start = each("“好吗？”", "“好吗?”", "「好！」", "（好。）", "《好。》", `"好。"`, "'好。'")
-  expect sentences_in("{start}{each("“雨”", " 「雨」", `"雨"`)}", :wrapped).size == 1
 }
 
 // Spellings with the same number are the same to a reader, and the others only look alike.

@@ -1,4 +1,5 @@
 // Samples and checks that the tests of sentences, quotes, short forms and documents share.
+import unicode
 import ./counting
 import ./document { Count, Document }
 
@@ -17,3 +18,12 @@ pub const short_words: List<Text> = [
   "J", "É", "Ж", "Dr", "Mrs", "Capt", "Тов", "vs", "approx", "prof", "avv", "ul", "Assoc", "проф",
   "пр", "e.g", "3", "13", "100", "XIV", "XLVIII",
 ]
+
+// Three copies on one line are one sentence, which is repeated twice.
+pub fn expect_copies_found(sentence: Str, gap: Str = " ") {
+  text = Document.read("{sentence}{gap}".repeat(3), :wrapped)
+  expect text.repeats() == Map.of_pairs([(unicode.nfc(unicode.words(sentence).join(" ")), 2)])
+}
+
+// What can stand between a word and a quote or a sign.
+pub const gaps: List<Text> = ["", " ", "\u{a0}", "\u{202f}"]

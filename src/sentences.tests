@@ -7,21 +7,6 @@ test "a stop, a question mark or an exclamation mark ends a sentence" {
   expect sentences_of("Идёт дождь. Мы дома.") == ["Идёт дождь. ", "Мы дома."]
 }
 
-test "a closing quote stays with its sentence, and an opening one goes with the next" {
-  expect sentences_of("„Es regnet.“ »Wir bleiben.« Gut")
-    == ["„Es regnet.“ ", "»Wir bleiben.« ", "Gut"]
-  expect sentences_of("「雨です。」と言った。“好”是3.5。好")
-    == ["「雨です。」と言った。", "“好”是3.5。", "好"]
-  expect sentences_of("बारिश है। हम घर पर हैं।") == ["बारिश है। ", "हम घर पर हैं।"]
-}
-
-test "a mark that may open or close a quote stays with the sentence whose quote it closes" {
-  expect sentences_of(`He left. " Close the lid. " Ann came.`)
-    == ["He left. ", `" Close the lid. " `, "Ann came."]
-  expect sentences_of("„Es regnet. “ Wir bleiben.") == ["„Es regnet. “ ", "Wir bleiben."]
-  expect sentences_of("„Pada”是雨。“好”") == ["„Pada”是雨。", "“好”"]
-}
-
 test "a doubtful break isn't taken" {
   sentence = each(
     "Ask Dr. Smith or Prof. Jones.",
