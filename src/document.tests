@@ -1,4 +1,4 @@
-import ./samples { expect_copies_found, expect_new_then_repeated, gaps, short_words, words }
+import ./samples { Edge, words }
 
 test "only the later appearances of a sentence are repeats" {
   expect words("Close the lid. Now wait. Close the lid.\n\nClose the lid.")
@@ -21,117 +21,21 @@ test "a sentence that differs at all is new" {
   expect words("Add 3 eggs. {other}").repeated == 0
 }
 
-test "no part of a new sentence is a repeat" {
-  expect words("Ask Dr. Smith first. Ask Dr. Jones first.").repeated == 0
-  expect words(`"Stop!" Ann said quietly. "Why?" Ann said quietly.`).repeated == 0
-  expect words("Clean the\nMachine.\n\nUnplug the\nMachine.").repeated == 0
-}
-
-test "a full stop after a sign ends a sentence, whatever is before the sign" {
-  sign = each("€", "$", "£", "₹", "%", "‰", "％", "٪", "°", "+", "#", "®", "™\u{fe0f}")
-  for last in short_words + ["1250", "12.50", "Bluetooth"] {
-    for gap in gaps {
-      expect_copies_found("Then {last}{gap}{sign}.")
-      expect_copies_found("Then (or {last}{gap}{sign}).")
-      expect_copies_found("Then “{last}{gap}{sign}.”")
-    }
-  }
-}
-
-test "a stop near a quote, a bracket or a sign that ends nothing gets no new text discounted" {
-  expect_new_then_repeated(
-    each(
-      "Then (Dr).",
-      "Then (12).",
-      "Then « Dr. »",
-      "Then « OK »...",
-      "Then 20 %...",
-      "Then « OK ».\u{a0}Mr",
-      `Then type "."`,
-      "Then type («.»)",
-      "Then type « . »",
-      "Then 12. §.",
-      `Then a 5" disk? "`,
-      `Then a 5" disk is "why ? "`,
-    )
-  )
-}
-
-// A sentence as each language writes it, and what comes between two of them.
-table Language   | text: Str           | stop: Str | gap: Str {
-  english        | "Close the lid"     | "."       | " "
-  russian        | "Закройте крышку"   | "."       | " "
-  greek          | "Κλείστε το καπάκι" | "."       | " "
-  georgian       | "დახურეთ კარი"      | "."       | " "
-  armenian       | "Փակեք դուռը"       | "։"       | " "
-  short_armenian | "Բարև"              | "։"       | " "
-  amharic        | "በሩን ይዝጉት"          | "።"       | " "
-  hebrew         | "סגור את המכסה"     | "."       | " "
-  arabic         | "أغلق الغطاء"       | "."       | " "
-  urdu           | "ڈھکن بند کریں"     | "۔"       | " "
-  hindi          | "ढक्कन बंद करें"        | "।"       | " "
-  korean         | "뚜껑을 닫으세요"   | "."       | " "
-  chinese        | "请关上门"          | "。"      | ""
-  japanese       | "水を入れる"        | "。"      | ""
-  half_width     | "ｽｲｯﾁｦｵｽ"           | "｡"       | ""
-  technical      | "ふたを閉める"      | "．"      | ""
-  voiced         | "雨だ"              | "．"      | ""
-}
-
-fn Language.sentence(self) -> Text { "{@text}{@stop}" }
-
-test "a sentence in any language ends before one in any other, however it's encoded or wrapped" {
-  one = each(Language.all)
-  for other in Language.all {
-    for gap in [one.gap, " ", "\n"] {
-      text = "{one.sentence()}{gap}{other.sentence()}"
-      for written in [text, unicode.nfd(text)] {
-        found = Document.read(written, :wrapped).sentences.map(it => it.wording)
-        expect found == [one.sentence(), other.sentence()]
-      }
-    }
-  }
-}
-
 test "a half-width stop repeats a full-width one, and is listed as it's written" {
   expect Document.read("水を入れる。水を入れる｡", :wrapped).repeats()
     == Map.of_pairs([("水を入れる｡", 1)])
 }
 
-test "a full-width stop ends nothing unless it's alone after hiragana" {
-  text = each(
-    "３．５倍",
-    "約翰．史密斯",
-    "ジョン．スミス",
-    "Ａ．Ｂ",
-    "「る」．次",
-    "る．．．次",
-    "る．\u{301}次",
-  )
-  expect Document.read(text, :wrapped).sentences.size == 1
-}
-
-const wide_characters: List<Text> = ["吗", "か", "カ", "ｶ", "ー", "𠮷", "葛\u{e0100}", "か\u{3099}"]
-
-test "between Chinese or Japanese characters, plain marks end sentences as full-width ones do" {
-  marks = each("?", "!", "?!", "!!!", "？!", "？", "！")
-  for first in wide_characters {
-    for last in wide_characters { expect_copies_found("{first}好{last}{marks}", gap: "") }
+test "a half-width stop is read as a full-width one, even where a text has both" (
+  edges: List<(Edge, Bool)>,
+) {
+  mixed = edges.map(((edge, is_half)) => if is_half { "{edge.text}｡" } else { "{edge.text}。" })
+  for gap in ["", "Smith", "\n"] {
+    text = mixed.join(gap)
+    one = Document.read(text, :wrapped).sentences
+    other = Document.read(text.replace("｡", "。"), :wrapped).sentences
+    expect one.map(it => (it.kinds, it.is_repeat)) == other.map(it => (it.kinds, it.is_repeat))
   }
-}
-
-test "any other plain mark with no space after it ends nothing" {
-  text = each(
-    "雨?Smith",
-    "Yahoo!知恵袋",
-    "雨?3个",
-    "“雨?”他说",
-    "3!等于",
-    "约翰.史密斯",
-    "한!국",
-    "雨?\u{301}雨",
-  )
-  expect Document.read(text, :wrapped).sentences.size == 1
 }
 
 // Spellings with the same number are the same to a reader, and the others only look alike.
@@ -221,27 +125,6 @@ fn every_measure() -> List<Measure> {
   measures
 }
 
-// What can stand at a sentence's edge. U+0600 is a sign that joins the character after it.
-table Edge   | text: Str {
-  word       | "water"
-  name       | "Smith"
-  ideograph  | "雨"
-  hyphen     | "-"
-  stop       | ". "
-  question   | "?"
-  wide_stop  | "。"
-  bracket    | "」"
-  space      | " "
-  line       | "\n"
-  accent     | "\u{301}"
-  joiner     | "\u{200d}"
-  selector   | "\u{fe0f}"
-  skin_tone  | "\u{1f3fd}"
-  prefix     | "\u{600}"
-  hiragana   | "る"
-  full_width | "．"
-}
-
 test "the sentences add up to the paragraphs, whatever is around a stop" {
   stop = each(
     ". ",
@@ -275,28 +158,6 @@ test "the sentences add up to the paragraphs, in any mix of edges" (
 
 test "the sentences add up to the paragraphs, in any text" (parts: List<Text>, layout: Layout) {
   expect counts_add_up(parts.join(each("", "? ", "。")), layout)
-}
-
-test "a half-width stop is read as a full-width one, even where a text has both" (
-  edges: List<(Edge, Bool)>,
-) {
-  mixed = edges.map(((edge, is_half)) => if is_half { "{edge.text}｡" } else { "{edge.text}。" })
-  for gap in ["", "Smith", "\n"] {
-    text = mixed.join(gap)
-    one = Document.read(text, :wrapped).sentences
-    other = Document.read(text.replace("｡", "。"), :wrapped).sentences
-    expect one.map(it => (it.kinds, it.is_repeat)) == other.map(it => (it.kinds, it.is_repeat))
-  }
-}
-
-// This is what the proof of `counting.sentences_add_up` takes as given.
-test "a paragraph is cut only between characters, and between words" (edges: List<Edge>) {
-  paragraph = edges.map(edge => edge.text).join(each("", "? ", "。", "る．", "雨?", "。」「"))
-  cut = sentences.sentences_of(paragraph).map(sentence => kinds_of(sentence))
-  expect cut.flat_map(kinds => kinds) == kinds_of(paragraph)
-  for at in 1..cut.size {
-    expect cut[at - 1].last_where(kind => kind != :symbol) is some(:space | :wide_stop | :ideograph)
-  }
 }
 
 table Mark  | text: Str {

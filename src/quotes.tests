@@ -1,5 +1,5 @@
 import ./paragraphs { paragraphs_of }
-import ./samples { expect_copies_found, expect_new_then_repeated, gaps, short_words, words }
+import ./samples { expect_copies_found, expect_new_then_repeated, gaps, short_form_samples, words }
 import ./sentences { sentences_of }
 
 const quote_pairs: List<(Text, Text)> = [
@@ -44,7 +44,7 @@ test "a quoted sentence ends after its closing quote, however the quote is space
 
 test "a full stop after a closing quote ends a sentence, whatever is in the quote" {
   (open, close) = each(quote_pairs)
-  for last in short_words + ["OK", "Enregistrer", "etc.", "why?", "20 %"] {
+  for last in short_form_samples + ["OK", "Enregistrer", "etc.", "why?", "20 %"] {
     for gap in gaps {
       expect_copies_found("Then {open}{gap}{last}{gap}{close}.")
       expect_copies_found("Then (see {open}{gap}{last}{gap}{close}).")

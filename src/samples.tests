@@ -14,7 +14,7 @@ pub fn expect_new_then_repeated(start: Str) {
 }
 
 // Initials, titles and other abbreviations, and ordinals.
-pub const short_words: List<Text> = [
+pub const short_form_samples: List<Text> = [
   "J", "É", "Ж", "Dr", "Mrs", "Capt", "Тов", "vs", "approx", "prof", "avv", "ul", "Assoc", "проф",
   "пр", "e.g", "3", "13", "100", "XIV", "XLVIII",
 ]
@@ -27,3 +27,26 @@ pub fn expect_copies_found(sentence: Str, gap: Str = " ") {
 
 // What can stand between a word and a quote or a sign.
 pub const gaps: List<Text> = ["", " ", "\u{a0}", "\u{202f}"]
+
+// What can stand at a sentence's edge. U+0600 is a sign that joins the character after it.
+pub table Edge | text: Str {
+  word         | "water"
+  name         | "Smith"
+  title        | "Dr"
+  ideograph    | "雨"
+  hyphen       | "-"
+  stop         | ". "
+  question     | "?"
+  wide_stop    | "。"
+  bracket      | "」"
+  quote        | "»"
+  space        | " "
+  line         | "\n"
+  accent       | "\u{301}"
+  joiner       | "\u{200d}"
+  selector     | "\u{fe0f}"
+  skin_tone    | "\u{1f3fd}"
+  prefix       | "\u{600}"
+  hiragana     | "る"
+  full_width   | "．"
+}

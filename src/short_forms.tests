@@ -1,5 +1,5 @@
 import ./document { Document }
-import ./samples { expect_new_then_repeated, short_words, words }
+import ./samples { expect_new_then_repeated, short_form_samples, words }
 
 test "a title or an ordinal doesn't make the start of a new sentence a repeat" {
   start = each(
@@ -17,7 +17,7 @@ test "a title or an ordinal doesn't make the start of a new sentence a repeat" {
 
 test "a short form never gets new text discounted, whatever its case or what's joined to it" {
   before = each(" ", " (", " «", "(", "—", "–", "-", "\u{2011}", "/", "'", "’", "…", "：", "雨")
-  for form in short_words {
+  for form in short_form_samples {
     for written in [form, unicode.upper(form), unicode.nfd(form)] {
       expect_new_then_repeated("Then{before}{written}.")
     }
