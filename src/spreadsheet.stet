@@ -8,32 +8,37 @@ type HoursWorked = Hours where it > 0
 pub type Length = Int where it >= 1
 
 // A blank cell is something that she didn't record.
-pub data Job {
+pub data Row<Time, Count> {
   pair: Text?,
   client: Text? = none,
-  hours: HoursWorked?,
-  source_words: Length?,
-  translated_words: Length?,
-  source_characters: Length?,
-  translated_characters: Length?,
-  source_characters_without_spaces: Length?,
-  translated_characters_without_spaces: Length?,
+  hours: Time?,
+  source_words: Count?,
+  translated_words: Count?,
+  source_characters: Count?,
+  translated_characters: Count?,
+  source_characters_without_spaces: Count?,
+  translated_characters_without_spaces: Count?,
 }
 
-Job is csv.Csv
+Row<Time: csv.Csv, Count: csv.Csv> is csv.Csv
+
+pub type Job = Row<HoursWorked, Length>
 
 // Unlike a job's figure, a total can be 0, which is a spreadsheet's sum of an empty column.
-data Totals {
-  hours: Hours?,
-  source_words: Int?,
-  translated_words: Int?,
-  source_characters: Int?,
-  translated_characters: Int?,
-  source_characters_without_spaces: Int?,
-  translated_characters_without_spaces: Int?,
-}
+type Totals = Row<Hours, Int>
 
-Totals is csv.Csv
+// Returns the cells that can be added up. The two functions turn them into whole numbers.
+fn Row.figures(self, from_time: fn(Time) -> Int, from_count: fn(Count) -> Int) -> [Int?; 7] {
+  [
+    @hours.map(from_time),
+    @source_words.map(from_count),
+    @translated_words.map(from_count),
+    @source_characters.map(from_count),
+    @translated_characters.map(from_count),
+    @source_characters_without_spaces.map(from_count),
+    @translated_characters_without_spaces.map(from_count),
+  ]
+}
 
 pub data NoClientColumn {}
 
@@ -82,23 +87,17 @@ fn last_row_number(text: Str, separator: csv.Separator) -> Size? {
 
 fn is_row_of_totals(last: csv.Reader, options: csv.RecordOptions, above: [Job]) -> Bool {
   row = last.decode<Totals>(options) catch _ { return false }  // It's then refused as a job.
-  columns: List<(Int?, List<Int?>)> = [
-    (row.hours?.units, above.map(job => job.hours?.units)),
-    (row.source_words, above.map(job => job.source_words)),
-    (row.translated_words, above.map(job => job.translated_words)),
-    (row.source_characters, above.map(job => job.source_characters)),
-    (row.translated_characters, above.map(job => job.translated_characters)),
-    (row.source_characters_without_spaces, above.map(job => job.source_characters_without_spaces)),
-    (
-      row.translated_characters_without_spaces,
-      above.map(job => job.translated_characters_without_spaces),
-    ),
-  ]
-  given = columns.filter(((total, _)) => total is not none)
+  totals = row.figures(hours => hours.units, count => count)
+  if above.size < 2 or totals.all(total => total is none) { return false }
 
-  above.size >= 2
-    and not given.is_empty()
-    and given.all(((total, figures)) => total == Int.of(figures.sum(figure => i128(figure else 0))))
+  jobs = above.map(job => job.figures(hours => hours.units, count => count))
+  for column, total in totals {
+    if total is some(given) and jobs.sum(figures => i128(figures[column] else 0)) != given {
+      return false
+    }
+  }
+
+  true
 }
 
 const separators: List<csv.Separator> = [',', ';', '\t', '|']
