@@ -4,7 +4,7 @@ import ./counting { Measure }
 import ./spreadsheet { Job, Length, read_jobs }
 
 // The jobs of one language pair.
-pub type History { jobs: List<Job>, has_clients: Bool }
+pub type History { jobs: List<Job>, reads_clients: Bool }
 
 // In `jobs` past jobs, `source` words or characters came to `outcome`. These are totals, so a long
 // job weighs more than a short one.
@@ -23,7 +23,7 @@ pub fn History.read(text: Str, pair: Str?, reads_clients: Bool = false) -> Histo
     }
   }
 
-  claim if succeeds { result.has_clients == reads_clients }
+  claim if succeeds { result.reads_clients == reads_clients }
 
   jobs = read_jobs(text, reads_clients) catch e { fail BadHistory { message: "{e}" } }
   if jobs.is_empty() { fail BadHistory { message: "there are no past jobs" } }
@@ -36,14 +36,14 @@ pub fn History.read(text: Str, pair: Str?, reads_clients: Bool = false) -> Histo
       fail BadHistory { message: "no job's pair is {wanted}, only {listed}" }
     }
 
-    return History { jobs: jobs.filter(job => pair_key(job) == key), has_clients: reads_clients }
+    return History { jobs: jobs.filter(job => pair_key(job) == key), reads_clients }
   }
 
   if pairs.size > 1 {
     fail BadHistory { message: "choose one of these with --pair: {listed}" }
   }
 
-  History { jobs, has_clients: reads_clients }
+  History { jobs, reads_clients }
 }
 
 fn pair_key(job: Job) -> Text { unicode.name_key(job.pair else "") }
@@ -67,7 +67,7 @@ pub fn History.pace_for(self, client: Str) -> Ratio? {
   // It's never refused where her usual pace isn't.
   claim if can_pool(@jobs.map(job => words_and_time(job))) { succeeds }
 
-  if not @has_clients { return none }
+  if not @reads_clients { return none }
 
   key = unicode.name_key(client)
   figures: List<(Length?, Length?)> = @jobs
@@ -126,7 +126,7 @@ pub spec fn History.has_pace(self, ratio: Ratio) -> Bool {
 }
 
 pub spec fn History.has_pace_for(self, client: Str, pace: Ratio?) -> Bool {
-  if not @has_clients { return pace is none }
+  if not @reads_clients { return pace is none }
 
   figures = @jobs.filter(job => is_for(job, client)).map(job => words_and_time(job))
   match pace {

@@ -48,18 +48,16 @@ NoClientColumn is Shown {
 
 // Without `reads_clients`, no job has a client, and that column is ignored like any other.
 pub fn read_jobs(text: Str, reads_clients: Bool = false) -> List<Job> {
-  known = csv.column_names<Job>()
-  columns = known.filter(name => reads_clients or name != "client")
-  separator = separator_of(text, columns)
+  separator = separator_of(text, reads_clients)
   options = csv.RecordOptions {
-    allow_missing: known.map(name => name[..]),
+    allow_missing: columns.map(name => name[..]),
     trim_cells: true,
     decimal_mark: if separator == ';' { :comma } else { :point },
   }
 
-  numbered = number_other_headings(text, separator, columns)
+  (numbered, names) = read_header(text, separator, reads_clients)
   var rows = csv.named_reader(numbered, separator), jobs = List<Job>()
-  rows.rename_columns(heading => column_of(heading))
+  rows.rename_columns(heading => names.get(heading) else heading)
   if reads_clients and not rows.names.has("client") { fail NoClientColumn {} }
 
   last = last_row_number(text, separator)
@@ -100,42 +98,71 @@ fn is_row_of_totals(last: csv.Reader, options: csv.RecordOptions, above: [Job]) 
   true
 }
 
+const columns: List<Text> = csv.column_names<Job>()
+
+type Meaning =
+  | column(Text)  // one of `columns`
+  | spare_pair  // another name for the pair, which is ignored beside a column that's headed "pair"
+  | other
+
+// Returns what each of the headings means.
+fn meanings_of(headings: [Text], reads_clients: Bool) -> List<Meaning> {
+  keys = headings.map(heading => unicode.name_key(heading))
+  has_pair = keys.has("pair")
+  keys.map(key => {
+    if unicode.words(key).join(" ") is "language pair" | "language_pair" {
+      return if has_pair { Meaning.spare_pair } else { :column("pair") }
+    }
+
+    if columns.has(key) and (reads_clients or key != "client") { :column(key) } else { :other }
+  })
+}
+
+// The reader refuses two columns with one heading, even if both are to be ignored. So this returns
+// the text with a number in each such heading, and then the column for each of the rest.
+fn read_header(
+  text: Str,
+  separator: csv.Separator,
+  reads_clients: Bool,
+) -> (Text, Map<Text, Text>) {
+  var header = csv.reader(text, separator), changes = List<csv.Change>(), names = Map<Text, Text>()
+  if not header.next() { return (text, names) }
+
+  for at, meaning in meanings_of(header.row, reads_clients) {
+    heading = header.row[at]
+    match meaning {
+      :column(name) => names[heading] = name
+      :spare_pair | :other => changes.push(:set(header.row_number, at, "{at} {heading}"))
+    }
+  }
+
+  numbered = csv.with_changes(
+    text,
+    csv.Writer.for_programs(separator),
+    changes,
+  ) catch csv.MissingRow(_) {
+    panic("the header was just read")
+  }
+
+  (numbered, names)
+}
+
 const separators: List<csv.Separator> = [',', ';', '\t', '|']
 
-// The guess stands unless another separator finds more of `columns`.
-fn separator_of(text: Str, columns: [Text]) -> csv.Separator {
+// The guess stands unless another separator finds more headings that mean something.
+fn separator_of(text: Str, reads_clients: Bool) -> csv.Separator {
   var best = csv.guess_separator(text)
   for other in separators {
-    if count_found(text, other, columns) > count_found(text, best, columns) { best = other }
+    if count_found(text, other, reads_clients) > count_found(text, best, reads_clients) {
+      best = other
+    }
   }
 
   best
 }
 
-fn count_found(text: Str, separator: csv.Separator, columns: [Text]) -> Size {
+fn count_found(text: Str, separator: csv.Separator, reads_clients: Bool) -> Size {
   var header = csv.reader(text, separator)
   _ = header.next() catch _ { return 0 }  // Quoted cells only parse with their own separator.
-  header.row.count(heading => columns.has(column_of(heading)))
-}
-
-fn column_of(heading: Str) -> Text {
-  key = unicode.name_key(heading)
-  if unicode.words(key).join(" ") is "language pair" | "language_pair" { "pair" } else { key }
-}
-
-// The reader refuses two columns with one heading, even if neither is among `columns`.
-fn number_other_headings(text: Str, separator: csv.Separator, columns: [Text]) -> Text {
-  var header = csv.reader(text, separator), changes = List<csv.Change>()
-  if not header.next() { return text }
-
-  // Beside a column that's headed "pair", one with another name for it is ignored.
-  has_pair = header.row.any(heading => unicode.name_key(heading) == "pair")
-  for at, heading in header.row {
-    column = if has_pair { unicode.name_key(heading) } else { column_of(heading) }
-    if not columns.has(column) { changes.push(:set(header.row_number, at, "{at} {heading}")) }
-  }
-
-  csv.with_changes(text, csv.Writer.for_programs(separator), changes) catch csv.MissingRow(_) {
-    panic("the header was just read")
-  }
+  meanings_of(header.row, reads_clients).count(meaning => meaning != :other)
 }
