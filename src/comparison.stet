@@ -200,37 +200,6 @@ fn quote(text: Document, offer: Offer, past: History, usual: Work) -> Quote {
   Quote { offer, growth, count, quantity, fee_at_rate, fee, work, hourly: work.hourly(fee) }
 }
 
-// Extra minutes and a repeat time change no count and no fee.
-pub proof fn time_is_not_billed(
-  text: Document,
-  past: History,
-  usual: Work,
-  one: Offer,
-  other: Offer,
-) {
-  require text.has_new_word()
-  require other
-    == Offer { ..one, repeat_time: other.repeat_time, extra_minutes: other.extra_minutes }
-
-  claim if quote(text, one, past, usual) returns first
-      and quote(text, other, past, usual) returns second {
-    (first.count, first.quantity, first.fee) == (second.count, second.quantity, second.fee)
-  }
-}
-
-// A minimum changes no count and no time, and lowers no fee. It changes a fee only if that's below
-// it.
-pub proof fn minimum_only_raises(text: Document, past: History, usual: Work, offer: Offer) {
-  require text.has_new_word()
-
-  claim if quote(text, Offer { ..offer, minimum_fee: 0 }, past, usual) returns plain
-      and quote(text, offer, past, usual) returns quoted {
-    (quoted.count, quoted.quantity, quoted.work) == (plain.count, plain.quantity, plain.work)
-      and quoted.fee >= plain.fee
-      and (if plain.fee >= offer.minimum_fee { quoted.fee == plain.fee })
-  }
-}
-
 spec fn Quote.earns_more(self, other: Quote) -> Bool {
   opaque
 
@@ -245,15 +214,6 @@ fn Quote.pays_more(self, other: Quote) -> Bool {
 
 // Offers that pay the same by the hour share a place.
 pub fn Comparison.place_of(self, ranked: Quote) -> Int { 1 + ranked.count_better(@quotes) }
-
-// An offer has a better place just when it pays more by the hour.
-pub proof fn places_follow_earnings(compared: Comparison, one: Quote, other: Quote) {
-  require compared.quotes.has(one), compared.quotes.has(other)
-
-  claim (compared.place_of(one) < compared.place_of(other)) == one.earns_more(other)
-
-  earnings_are_ordered(compared.quotes)
-}
 
 // Returns the rate to ask of `other`'s client, in their unit and by their rules, to earn as much by
 // the hour as from this quote. Their own minimum plays no part, or any rate at all might do.
@@ -308,38 +268,6 @@ spec fn Quote.is_matched(self, other: Quote, rate: Int) -> Bool {
     and not @work.earns_more(@fee.units, other.work, (amount + 5_000) / 10_000)
 }
 
-// If the other client agrees to the matching rate, their new quote pays at least as much by the
-// hour.
-pub proof fn matching_pays(text: Document, past: History, usual: Work, one: Offer, other: Offer) {
-  require text.has_new_word()
-
-  claim if quote(text, one, past, usual) returns wanted
-      and quote(text, other, past, usual) returns offered
-      and wanted.match_in(offered) returns asked
-      and quote(text, Offer { ..other, rate: asked.rate }, past, usual) returns agreed {
-    not wanted.earns_more(agreed) and agreed.hourly >= wanted.hourly
-  }
-
-  prove every a: Quote {
-    every b: Quote {
-      if b.fee >= b.fee_at_rate
-          and not a.work.earns_more(a.fee.units, b.work, b.fee_at_rate.units) {
-        not a.earns_more(b)
-      }
-    }
-  } by {
-    raising_keeps_a_match(a, b)  // The client's minimum can only add to what they pay.
-  }
-
-  prove every a: Quote {
-    every b: Quote {
-      if a.shows_earnings() and b.shows_earnings() and not b.earns_more(a) { a.hourly >= b.hourly }
-    }
-  } by {
-    shown_in_order(a, b)
-  }
-}
-
 // Returns the rate to ask of this client, in their unit and by their rules, to earn the target.
 // Their minimum plays no part.
 pub fn Quote.rate_for(self, target: Target) -> OfferedRate {
@@ -359,47 +287,4 @@ spec fn Quote.earns(self, target: Target, rate: Int) -> Bool {
   amount = rate * @quantity.units
   amount * @work.ticks_per_hour() >= target.units * 10_000 * @work.ticks()
     and (amount + 5_000) / 10_000 * @work.ticks_per_hour() >= target.units * @work.ticks()
-}
-
-// If a client agrees to the rate for her target, their new quote shows at least that much an hour.
-pub proof fn target_is_met(
-  text: Document,
-  past: History,
-  usual: Work,
-  offer: Offer,
-  target: Target,
-) {
-  require text.has_new_word()
-
-  claim if quote(text, offer, past, usual) returns offered
-      and offered.rate_for(target) returns asked
-      and quote(text, Offer { ..offer, rate: asked }, past, usual) returns agreed {
-    agreed.hourly >= target
-  }
-
-  prove every a: Quote {
-    if a.shows_earnings()
-        and a.fee >= a.fee_at_rate
-        and a.fee_at_rate.units * a.work.ticks_per_hour() >= target.units * a.work.ticks() {
-      a.hourly >= target
-    }
-  }
-}
-
-// A rate to ask of a client is the one that she'd ask if they had no minimum.
-pub proof fn asking_ignores_minimum(
-  text: Document,
-  past: History,
-  usual: Work,
-  offer: Offer,
-  wanted: Quote,
-  target: Target,
-) {
-  require text.has_new_word()
-
-  claim if quote(text, Offer { ..offer, minimum_fee: 0 }, past, usual) returns plain
-      and quote(text, offer, past, usual) returns quoted {
-    (if wanted.match_in(plain) returns asked { wanted.match_in(quoted) == asked })
-      and (if plain.rate_for(target) returns asked { quoted.rate_for(target) == asked })
-  }
 }

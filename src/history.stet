@@ -3,6 +3,8 @@ import unicode
 import ./counting { Measure }
 import ./spreadsheet { Job, Length, read_jobs }
 
+part proofs/history
+
 // The jobs of one language pair.
 pub type History { jobs: List<Job>, reads_clients: Bool }
 
@@ -137,16 +139,6 @@ pub spec fn History.has_pace_for(self, client: Str, pace: Ratio?) -> Bool {
 
 spec fn is_for(job: Job, client: Str) -> Bool {
   unicode.name_key(job.client else "") == unicode.name_key(client)
-}
-
-proof fn fewer_jobs_total_less(jobs: [Job], client: Str) {
-  decreases jobs.size
-
-  spec all = jobs.map(job => words_and_time(job))
-  spec theirs = jobs.filter(job => is_for(job, client)).map(job => words_and_time(job))
-  claim total_source(theirs) <= total_source(all) and total_outcome(theirs) <= total_outcome(all)
-
-  if not jobs.is_empty() { fewer_jobs_total_less(jobs[..jobs.size - 1], client) }
 }
 
 pub spec fn History.has_growth(self, measure: Measure, ratio: Ratio) -> Bool {
