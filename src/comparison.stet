@@ -91,7 +91,7 @@ pub fn compare(text: Document, offered: [Offer], past: History) -> Comparison {
   claim if succeeds {
     every below in 0..result.quotes.size {
       every above in 0..below {
-        not result.quotes[below].earns_more(result.quotes[above])
+        not result.quotes[below].spec_pays_more(result.quotes[above])
           and result.quotes[above].hourly >= result.quotes[below].hourly
       }
     }
@@ -118,14 +118,14 @@ pub fn compare(text: Document, offered: [Offer], past: History) -> Comparison {
 fn best_first(quotes: [Quote]) -> List<Quote> {
   claim is_permutation(result, quotes)
   claim every below in 0..result.size {
-    every above in 0..below { not result[below].earns_more(result[above]) }
+    every above in 0..below { not result[below].spec_pays_more(result[above]) }
   }
 
   proof earnings_are_ordered(quotes)
   prove every a in quotes {
     every b in quotes {
-      if a.earns_more(b) {
-        quotes.count(it => it.earns_more(a)) < quotes.count(it => it.earns_more(b))
+      if a.spec_pays_more(b) {
+        quotes.count(it => it.spec_pays_more(a)) < quotes.count(it => it.spec_pays_more(b))
       }
     }
   }
@@ -134,7 +134,7 @@ fn best_first(quotes: [Quote]) -> List<Quote> {
 }
 
 fn Quote.count_better(self, quotes: [Quote]) -> Int {
-  claim result == quotes.count(other => other.earns_more(self))
+  claim result == quotes.count(other => other.spec_pays_more(self))
 
   quotes.count(other => other.pays_more(self))
 }
@@ -200,14 +200,15 @@ fn quote(text: Document, offer: Offer, past: History, usual: Work) -> Quote {
   Quote { offer, growth, count, quantity, fee_at_rate, fee, work, hourly: work.hourly(fee) }
 }
 
-spec fn Quote.earns_more(self, other: Quote) -> Bool {
+// The claims use this, and the code uses `pays_more`, which is proved to agree with it.
+spec fn Quote.spec_pays_more(self, other: Quote) -> Bool {
   opaque
 
-  @work.earns_more(@fee.units, other.work, other.fee.units)
+  @work.spec_pays_more(@fee.units, other.work, other.fee.units)
 }
 
 fn Quote.pays_more(self, other: Quote) -> Bool {
-  claim result == @earns_more(other)
+  claim result == @spec_pays_more(other)
 
   @work.pays_more(@fee, other.work, other.fee)
 }
@@ -264,8 +265,8 @@ spec fn Quote.is_matched(self, other: Quote, rate: Int) -> Bool {
   }
 
   amount = rate * other.quantity.units
-  not @work.earns_more(wanted, other.work, amount)
-    and not @work.earns_more(@fee.units, other.work, (amount + 5_000) / 10_000)
+  not @work.spec_pays_more(wanted, other.work, amount)
+    and not @work.spec_pays_more(@fee.units, other.work, (amount + 5_000) / 10_000)
 }
 
 // Returns the rate to ask of this client, in their unit and by their rules, to earn the target.

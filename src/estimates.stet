@@ -62,7 +62,7 @@ pub spec fn Work.ticks_per_hour(self) -> Int {
 }
 
 // Getting `pay` for this work is more by the hour than getting `other_pay` for the other.
-pub spec fn Work.earns_more(self, pay: Int, other: Work, other_pay: Int) -> Bool {
+pub spec fn Work.spec_pays_more(self, pay: Int, other: Work, other_pay: Int) -> Bool {
   pay * @ticks_per_hour() * other.ticks() > other_pay * other.ticks_per_hour() * @ticks()
 }
 
@@ -109,7 +109,7 @@ pub fn Work.hourly(self, fee: Money) -> Money {
 }
 
 pub fn Work.pays_more(self, fee: Money, other: Work, other_fee: Money) -> Bool {
-  claim result == @earns_more(fee.units, other, other_fee.units)
+  claim result == @spec_pays_more(fee.units, other, other_fee.units)
 
   if self == other { return fee > other_fee }  // This is the usual case, and much quicker.
 
@@ -122,10 +122,11 @@ pub fn Work.pay_to_match(self, other: Work, other_pay: i128) -> i128 {
   require other_pay >= 0
 
   claim if succeeds {
-    not other.earns_more(other_pay, self, result) and other.earns_more(other_pay, self, result - 1)
+    not other.spec_pays_more(other_pay, self, result)
+      and other.spec_pays_more(other_pay, self, result - 1)
   }
 
-  claim fails == other.earns_more(other_pay, self, i128.max_value())
+  claim fails == other.spec_pays_more(other_pay, self, i128.max_value())
 
   if self == other { return other_pay }  // This is the usual case, and much quicker.
 

@@ -36,7 +36,7 @@ pub proof fn minimum_only_raises(text: Document, past: History, usual: Work, off
 pub proof fn places_follow_earnings(compared: Comparison, one: Quote, other: Quote) {
   require compared.quotes.has(one), compared.quotes.has(other)
 
-  claim (compared.place_of(one) < compared.place_of(other)) == one.earns_more(other)
+  claim (compared.place_of(one) < compared.place_of(other)) == one.spec_pays_more(other)
 
   earnings_are_ordered(compared.quotes)
 }
@@ -50,14 +50,14 @@ pub proof fn matching_pays(text: Document, past: History, usual: Work, one: Offe
       and quote(text, other, past, usual) returns offered
       and wanted.match_in(offered) returns asked
       and quote(text, Offer { ..other, rate: asked.rate }, past, usual) returns agreed {
-    not wanted.earns_more(agreed) and agreed.hourly >= wanted.hourly
+    not wanted.spec_pays_more(agreed) and agreed.hourly >= wanted.hourly
   }
 
   prove every a: Quote {
     every b: Quote {
       if b.fee >= b.fee_at_rate
-          and not a.work.earns_more(a.fee.units, b.work, b.fee_at_rate.units) {
-        not a.earns_more(b)
+          and not a.work.spec_pays_more(a.fee.units, b.work, b.fee_at_rate.units) {
+        not a.spec_pays_more(b)
       }
     }
   } by {
@@ -66,7 +66,9 @@ pub proof fn matching_pays(text: Document, past: History, usual: Work, one: Offe
 
   prove every a: Quote {
     every b: Quote {
-      if a.shows_earnings() and b.shows_earnings() and not b.earns_more(a) { a.hourly >= b.hourly }
+      if a.shows_earnings() and b.shows_earnings() and not b.spec_pays_more(a) {
+        a.hourly >= b.hourly
+      }
     }
   } by {
     shown_in_order(a, b)
@@ -128,8 +130,8 @@ proof fn earnings_are_ordered(quotes: [Quote]) {
 }
 
 spec fn Quote.is_ordered_with(self, b: Quote, c: Quote) -> Bool {
-  not (@earns_more(b) and b.earns_more(self))
-    and (if @earns_more(c) { @earns_more(b) or b.earns_more(c) })
+  not (@spec_pays_more(b) and b.spec_pays_more(self))
+    and (if @spec_pays_more(c) { @spec_pays_more(b) or b.spec_pays_more(c) })
 }
 
 proof fn three_are_ordered(a: Quote, b: Quote, c: Quote) {
@@ -164,13 +166,13 @@ proof fn shown_earnings_follow(quotes: [Quote]) {
 
   claim every a in quotes {
     every b in quotes {
-      if not b.earns_more(a) { a.hourly >= b.hourly }
+      if not b.spec_pays_more(a) { a.hourly >= b.hourly }
     }
   }
 }
 
 proof fn shown_in_order(a: Quote, b: Quote) {
-  claim if a.shows_earnings() and b.shows_earnings() and not b.earns_more(a) {
+  claim if a.shows_earnings() and b.shows_earnings() and not b.spec_pays_more(a) {
     a.hourly >= b.hourly
   }
 
@@ -187,7 +189,7 @@ proof fn shown_in_order(a: Quote, b: Quote) {
 // If any rate matches, the fee that it needs isn't too large to work out.
 proof fn fee_fits_if_matched(wanted: Quote, other: Quote) {
   claim if wanted.is_matched(other, Int.max_value()) {
-    not wanted.work.earns_more(wanted.fee.units, other.work, i128.max_value())
+    not wanted.work.spec_pays_more(wanted.fee.units, other.work, i128.max_value())
   }
 
   cents = (Int.max_value() * other.quantity.units + 5_000) / 10_000
@@ -197,7 +199,7 @@ proof fn fee_fits_if_matched(wanted: Quote, other: Quote) {
 // What's enough at the client's rate is still enough if their minimum raises it.
 proof fn raising_keeps_a_match(wanted: Quote, agreed: Quote) {
   claim if agreed.fee >= agreed.fee_at_rate
-      and not wanted.work.earns_more(wanted.fee.units, agreed.work, agreed.fee_at_rate.units) {
-    not wanted.earns_more(agreed)
+      and not wanted.work.spec_pays_more(wanted.fee.units, agreed.work, agreed.fee_at_rate.units) {
+    not wanted.spec_pays_more(agreed)
   }
 }
