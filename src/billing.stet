@@ -2,11 +2,10 @@
 // of a quantity, of a percent or of money, and ten-thousandths of a rate.
 import ./document { Count }
 import ./offers { Money, Offer, OfferedRate, PositiveQuantity, Quantity, Rate }
+import ./scales { hundred_percent, nearest_cent, parts_in_a_cent, spec_hundred_percent }
 
 // A figure doesn't fit in 18 digits.
 pub data TooLarge {}
-
-const full_price = 10_000  // 100%, in hundredths of a percent
 
 // Returns the number of units on the invoice, after the discount for repeats.
 pub fn billed_quantity(count: Count, offer: Offer) -> Quantity {
@@ -26,8 +25,8 @@ pub fn billed_quantity(count: Count, offer: Offer) -> Quantity {
     not covers(Int.max_value() - offer.round_up_to.units, count, offer)
   }
 
-  repeat_price = full_price - offer.repeat_discount.units
-  weighted = i128(count.first) * full_price + i128(count.repeated) * repeat_price
+  repeat_price = hundred_percent - offer.repeat_discount.units
+  weighted = i128(count.first) * hundred_percent + i128(count.repeated) * repeat_price
   hundredths = divide_up(weighted, i128(offer.unit_size) * 100)
   step = i128(offer.round_up_to.units)
   Quantity.units(Int.of(divide_up(hundredths, step) * step) else fail TooLarge {})
@@ -42,7 +41,8 @@ fn divide_up(amount: i128, divisor: i128) -> i128 {
 
 spec fn covers(hundredths: Int, count: Count, offer: Offer) -> Bool {
   hundredths * offer.unit_size * 100
-    >= (count.first + count.repeated) * 10_000 - count.repeated * offer.repeat_discount.units
+    >= (count.first + count.repeated) * spec_hundred_percent
+      - count.repeated * offer.repeat_discount.units
 }
 
 pub fn fee(rate: OfferedRate, quantity: Quantity) -> Money {
@@ -51,16 +51,15 @@ pub fn fee(rate: OfferedRate, quantity: Quantity) -> Money {
   claim if succeeds { result.units == cents_for(rate, quantity) }
   claim fails == (cents_for(rate, quantity) > Int.max_value())
 
-  Money.units(quantity.units.mul_div(rate.units, 10_000, :half_up) else fail TooLarge {})
+  Money.units(quantity.units.mul_div(rate.units, parts_in_a_cent, :half_up) else fail TooLarge {})
 }
 
-// The rate times the quantity, to the nearest cent, with half a cent rounded up.
 spec fn cents_for(rate: OfferedRate, quantity: Quantity) -> Int {
-  (rate.units * quantity.units + 5_000) / 10_000
+  nearest_cent(rate.units * quantity.units)
 }
 
-// Returns the lowest rate at which `quantity` comes to at least `unrounded` ten-thousandths of a
-// cent before its fee is rounded, and to at least `cents` after.
+// Returns the lowest rate at which `quantity` comes to at least `unrounded` parts of a cent before
+// its fee is rounded, and to at least `cents` after.
 pub fn lowest_rate(quantity: PositiveQuantity, unrounded: i128, cents: i128) -> OfferedRate {
   require unrounded >= 1, cents >= 0
 
@@ -71,11 +70,11 @@ pub fn lowest_rate(quantity: PositiveQuantity, unrounded: i128, cents: i128) -> 
 
   claim fails == not reaches(Int.max_value() * quantity.units, unrounded, cents)
 
-  rounds_to_cents = (cents.checked_mul(10_000) else fail TooLarge {}) - 5_000
+  rounds_to_cents = (cents.checked_mul(parts_in_a_cent) else fail TooLarge {}) - parts_in_a_cent / 2
   units = divide_up(max(unrounded, rounds_to_cents), quantity.units)
   Rate.units(Int.of(units) else fail TooLarge {})
 }
 
 spec fn reaches(amount: Int, unrounded: Int, cents: Int) -> Bool {
-  amount >= unrounded and (amount + 5_000) / 10_000 >= cents
+  amount >= unrounded and nearest_cent(amount) >= cents
 }

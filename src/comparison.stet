@@ -5,6 +5,7 @@ import ./document { Count, Document }
 import ./estimates { Work }
 import ./history { History, Ratio }
 import ./offers { Money, Offer, OfferedRate, PositiveQuantity }
+import ./scales { nearest_cent, parts_in_a_cent, spec_parts_in_a_cent }
 
 part proofs/comparison
 
@@ -242,10 +243,10 @@ pub fn Quote.match_in(self, other: Quote) -> Match {
   }
 }
 
-// It's in ten-thousandths of a cent. A minimum is paid as it stands, with nothing to round.
+// It's in parts of a cent. A minimum is paid as it stands, with nothing to round.
 fn Quote.unrounded_fee(self) -> i128 {
   if @is_raised() {
-    i128(@offer.minimum_fee.units) * 10_000
+    i128(@offer.minimum_fee.units) * parts_in_a_cent
   } else {
     i128(@offer.rate.units) * @quantity.units
   }
@@ -259,14 +260,14 @@ pub spec fn Quote.has_estimated_terms(self) -> Bool {
 spec fn Quote.is_matched(self, other: Quote, rate: Int) -> Bool {
   minimum = @offer.minimum_fee.units
   wanted = if @fee_at_rate.units < minimum {
-    minimum * 10_000
+    minimum * spec_parts_in_a_cent
   } else {
     @offer.rate.units * @quantity.units
   }
 
   amount = rate * other.quantity.units
   not @work.spec_pays_more(wanted, other.work, amount)
-    and not @work.spec_pays_more(@fee.units, other.work, (amount + 5_000) / 10_000)
+    and not @work.spec_pays_more(@fee.units, other.work, nearest_cent(amount))
 }
 
 // Returns the rate to ask of this client, in their unit and by their rules, to earn the target.
@@ -280,12 +281,16 @@ pub fn Quote.rate_for(self, target: Target) -> OfferedRate {
   claim fails == not @earns(target, Int.max_value())
 
   cents = i128(target.units)
-  billing.lowest_rate(@quantity, @work.pay_to_earn(cents * 10_000), @work.pay_to_earn(cents))
+  billing.lowest_rate(
+    @quantity,
+    @work.pay_to_earn(cents * parts_in_a_cent),
+    @work.pay_to_earn(cents),
+  )
 }
 
 // At `rate`, it earns the target in its own time, both before the fee is rounded and after.
 spec fn Quote.earns(self, target: Target, rate: Int) -> Bool {
   amount = rate * @quantity.units
-  amount * @work.ticks_per_hour() >= target.units * 10_000 * @work.ticks()
-    and (amount + 5_000) / 10_000 * @work.ticks_per_hour() >= target.units * @work.ticks()
+  amount * @work.ticks_per_hour() >= target.units * spec_parts_in_a_cent * @work.ticks()
+    and nearest_cent(amount) * @work.ticks_per_hour() >= target.units * @work.ticks()
 }

@@ -4,6 +4,7 @@ import ./billing { TooLarge }
 import ./document { Count }
 import ./history { Ratio }
 import ./offers { Minutes, Money, RepeatTime }
+import ./scales { hundred_percent, spec_hundred_percent }
 
 // Returns the likely count of the translation, whose repeats grow as the rest does.
 pub fn translated_count(source: Count, growth: Ratio) -> Count {
@@ -49,8 +50,8 @@ pub spec fn Work.ticks(self) -> Int {
 
   claim result >= 1
 
-  (@words.first * 10_000 + @words.repeated * @repeat_time.units) * @pace.outcome * 60
-    + @extra_minutes * 10_000 * @pace.source * 100
+  (@words.first * spec_hundred_percent + @words.repeated * @repeat_time.units) * @pace.outcome * 60
+    + @extra_minutes * spec_hundred_percent * @pace.source * 100
 }
 
 pub spec fn Work.ticks_per_hour(self) -> Int {
@@ -58,7 +59,7 @@ pub spec fn Work.ticks_per_hour(self) -> Int {
 
   claim result >= 1
 
-  10_000 * @pace.source * 100 * 60
+  spec_hundred_percent * @pace.source * 100 * 60
 }
 
 // Getting `pay` for this work is more by the hour than getting `other_pay` for the other.
@@ -73,9 +74,9 @@ fn Work.hours(self) -> Fraction {
   claim result.numerator.value() == @ticks()
   claim result.denominator.value() == @ticks_per_hour()
 
-  weighted = i128(@words.first) * 10_000 + i128(@words.repeated) * @repeat_time.units
+  weighted = i128(@words.first) * hundred_percent + i128(@words.repeated) * @repeat_time.units
   translating = Integer.from_i128(weighted * 60).mul_int(@pace.outcome)
-  minute = Integer.from_i128(i128(@pace.source) * 1_000_000)
+  minute = Integer.from_i128(i128(@pace.source) * hundred_percent * 100)
   Fraction {
     numerator: translating.add(minute.mul_int(@extra_minutes)),
     denominator: minute.mul_int(60),

@@ -192,7 +192,7 @@ proof fn fee_fits_if_matched(wanted: Quote, other: Quote) {
     not wanted.work.spec_pays_more(wanted.fee.units, other.work, i128.max_value())
   }
 
-  cents = (Int.max_value() * other.quantity.units + 5_000) / 10_000
+  cents = nearest_cent(Int.max_value() * other.quantity.units)
   mul_monotonic(cents, i128.max_value(), other.work.ticks_per_hour() * wanted.work.ticks())
 }
 
