@@ -43,7 +43,7 @@ These are the rules that neither SPEC.md nor README.md gives. They hold apart fr
 - A full stop after a closing quote, or after a sign, is no abbreviation's or ordinal's, even with a closing bracket between, as in (20%). Signs are %, ‰, #, primes and symbols such as €, +, ° and ®, but not § or *.
 - A quote that ends in 。 or that ． ends its sentence only if another quote opens next, and neither is straight. So 「雨です。」と言った。 is one sentence. A quote that ends in Urdu's or Hindi's full stop always goes on.
 - A space before a closing quote or a sign doesn't change where a sentence ends. After a stop and a space, a " that stands alone closes a quote if one is open, and so does a “ after „. A « there always opens one.
-- Sentences are matched, not paragraphs. Two are the same if they have the same letters, digits, case and punctuation, unless only one has a joiner or a non-joiner. The size or kind of a space, and the encoding of accents, don't make them different.
+- Sentences are matched, not paragraphs. Two are the same if they have the same letters, digits, case and punctuation, unless only one has a joiner, a non-joiner or a variation selector. The size or kind of a space, and the encoding of accents, don't make them different.
 - The half-width ｡ is read as 。 in every rule, so two sentences that differ only in that are the same. `--repeats` lists each as it's written.
 
 ### The history
@@ -54,8 +54,8 @@ These are the rules that neither SPEC.md nor README.md gives. They hold apart fr
 
 ### Offers, times and rates
 - The words in a time are as `count` gives them, whatever the client's rules. An offer has its own time even if that comes to the usual one.
-- A translation's repeats grow by the same ratio as the rest of it.
-- The billed quantity is rounded up once, after the discount. Hourly earnings are rounded down to a cent, and the time up to a minute, but only for showing.
+- A translation's repeats grow by the same ratio as the rest of it. A client's rule for hyphens doesn't change that ratio.
+- The billed quantity is rounded up once, after the discount, and half a cent in a fee is rounded up. Hourly earnings are rounded down to a cent, and the time up to a minute, but only for showing.
 - Offers rank by their exact earnings, so two that show the same hourly figure may have different places. Equal ones share a place, in the order of the file.
 - A rate to ask keeps the client's rules, discount, rounding and time, and holds for this text only. A raised fee is matched as exactly that amount, both before rounding and after.
 - A target is written with a decimal point, and no exponent or thousands separator. A third decimal place is refused even if it's 0, since 1.000 may mean a thousand.

@@ -1,6 +1,9 @@
 # Words, Lines and Pages
 
-`wlp` measures a translation job in each client's billing unit, ranks their offers by what they would pay per working hour, and gives the matching rate in every other unit. Figures marked `est.` depend on work that you haven't done yet.
+`wlp` is a command for a translator whose clients pay in different units, such as by the word, the line or the translated page. It counts a job by each client's rules, ranks their offers by what they would pay per working hour, and gives the matching rate in every other unit. Figures marked `est.` depend on work that you haven't done yet.
+
+## Comparing offers
+It needs [the text](#the-text), [the offers](#the-offers) and [a history of your past jobs](#the-history). To build it and try the example, run these in this folder:
 
     stet build -o tmp/wlp
     tmp/wlp compare example/kettle.txt --offers example/offers.json --history example/jobs.csv
@@ -30,7 +33,7 @@ That prints:
     Time: est. 0 h 32 min for 163 source words, at 311 an hour, as in 3 past jobs.
     Length: 119.7% of the source's characters without spaces, as in 3 past jobs.
 
-So to earn as much per hour as Alder offers, ask Birke for 1.462 a line. A matching rate allows for [each client's time](#each-clients-time), so with a quicker client its fee may be lower.
+So to earn as much per hour as Alder offers, ask Birke for 1.462 a line. A matching rate allows for [each client's time](#each-clients-time), so with a quicker client its fee may be lower. It's marked `est.` if either offer is for the translation, or has its own time.
 
 To find the rate that would earn what you need, add `--target 45`, or any other hourly amount above 0 with up to two decimal places. That adds this before the counts:
 
@@ -40,18 +43,21 @@ To find the rate that would earn what you need, add `--target 45`, or any other 
     Birke   source line       est. 1.4756
     Cedro   translated page  est. 40.7061
 
-To get a text's plain counts for your records, and see which sentences are taken as repeats:
+A rate to ask is the lowest, to four places, that's enough both before fees are rounded to cents and after.
+
+This command gives a text's plain counts for your records, and lists the sentences that are taken as repeats:
 
     tmp/wlp count example/kettle.txt --repeats
 
-It exits with 1 if a file is wrong, 2 if the command line is, and 3 if its output was lost. It changes no file.
+Both commands exit with 1 if a file is wrong, 2 if the command line is, and 3 if their output was lost. They change no file.
 
 ## The text
-Save it as plain text in UTF-8. An RTF file is refused. A blank line ends a paragraph, and any other line break counts as a space. A page break, with any blank lines around it, counts as one line break. If each line is a paragraph, as word processors save them, add `--paragraph-per-line`.
+Save it as plain text in UTF-8. An RTF file is refused. A blank line ends a paragraph, and any other line break counts as a space, except after a word's hyphen or inside Chinese or Japanese text. A page break, with any blank lines around it, counts as one line break. If each line is a paragraph, as word processors save them, add `--paragraph-per-line`.
 
 Thai, Lao, Khmer and Burmese have no spaces between words. If more than half of a text's letters are in those scripts, `compare` refuses any offer that counts words, also in lines or pages of words.
 
 ## The offers
+This is a JSON file with an entry for each offer:
 
     [
       { "client": "Alder", "rate": 0.16, "per": "word", "of": "source",
@@ -94,6 +100,8 @@ A rate to ask of a client, to match another offer or to earn your target, is wor
 ## The history
 It's a CSV file with a row for each past job, as in [example/jobs.csv](example/jobs.csv). Leave blank what you didn't record, and don't use thousands separators. If semicolons separate the cells, write hours with a decimal comma. Other columns are ignored.
 
+Your pace, and how much a text grows in translation, each come from the totals of the jobs that have both figures, so a long job weighs more. A translation's count is estimated as the source's count by the client's rules, times that growth, rounded up.
+
 The last row that isn't blank is left out as a row of totals if two or more jobs are above it, it gives at least one figure, and each figure that it gives is exactly the sum of that column above it. Its pair and its other columns play no part in that. Every other row is a job.
 
 | Columns | Needed for |
@@ -110,7 +118,7 @@ Offers rank by their fee divided by their time. An offer's time is the words out
 
 The usual pace comes from all of the pair's jobs. With `--pace-by-client`, an offer has its client's pace instead, if two or more of those jobs are theirs and have both `source_words` and `hours`. A name's case, and the spaces around it, don't matter, within the [limits](#the-history-and-the-offers-can-be-misread) below. Lengths always come from all of the pair's jobs.
 
-An offer with its client's pace, extra minutes or a repeat time below 100 gets a line of its own, and its matching rates are marked `est.`:
+An offer has its own time if it has its client's pace, extra minutes or a repeat time below 100. It then gets a line of its own:
 
     Time for Alder: est. 0 h 26 min, at 50 an hour, as in 2 past jobs for them, with repeats at 20%, including 6 min extra.
 
@@ -153,45 +161,17 @@ A missed repeat makes the fee shown too high. A repeat can be missed:
 - `"minimum_fee": 1.000` is read as 1.00.
 
 ## What's proved, and what's tested
-The rules below are proved for every input. Two gaps apply to all of them:
-- **Reading is only tested.** That covers the command line, the exit codes, refusing RTF, decoding the JSON, and reading the CSV, which includes finding its `pair` and `client` columns and any row of totals.
-- **Printing is only tested,** apart from the labels that are named below. That covers the order of the rows, putting each figure in its cell and writing it out, the lines below the tables with their `est.` labels, and all that `count` prints. The comparison is checked against a model, on every pair of counting rules and on generated offers.
+`stet prove` proves these rules for every input. They're about the sentences, offers and past jobs as they were read, so they don't rule out the limits above. Pay per hour means the estimate, and the real job may take longer.
+- Words and characters are counted by each client's rules for spaces and hyphens. Cutting a paragraph into sentences loses nothing and doubles nothing.
+- A sentence is a repeat just when the same wording came before it. Its first appearance is billed in full, and its repeats at the client's discount.
+- A fee is the billed quantity times the rate, to the nearest cent, or the minimum if that's more. A minimum changes no count or time, and an offer's time changes no count or fee.
+- Lengths and times are estimated as described above, from past jobs in one language pair.
+- In the tables, hourly earnings have `est.`, and so does each figure that depends on the translation's length.
+- Every offer is ranked once, and none is above one that pays more per hour.
+- A client who agrees to a rate that's shown pays at least as much per hour as the matched offer, or as your target.
+- If a text is found to be mostly Thai, Lao, Khmer or Burmese, no offer that counts words is ranked.
 
-**Counting**
-- An offer has the rate, the minimum and the rules that its entry in the offers file gives.
-- A word count follows the client's rule for hyphens. Splitting at hyphens never gives fewer words than joining, and adds at most one for each hyphen. A character count leaves out just the spaces and hyphens that the client's rules do. Telling what is one character, and which are letters, spaces and hyphens, is only tested.
-- If a text is found to be mostly Thai, Lao, Khmer or Burmese, no offer that counts words is ranked. A comparison is refused for its script only then, and only if it has such an offer. Finding that most letters are in those scripts, and naming the first such client, are only tested.
-- Cutting a paragraph into sentences loses nothing and doubles nothing, and each sentence is counted once. Finding the paragraphs is only tested, which includes how line breaks, page breaks and invisible characters count.
-- A paragraph's sentences add up to its own count, as long as each cut comes after a space, a Chinese or Japanese character or one of 。！？, with only quotes, brackets or other stops between, and not inside a character. That the cuts always do is only tested.
-
-**Repeats**
-- A sentence is a repeat just when one with the same wording came before it. That only spacing, the encoding of accents and the width of 。 are ignored in comparing them is only tested.
-- A sentence's first appearance is billed in full, and its repeats at the client's discount. The total is rounded up to the client's step. The fee is that times the rate, to the nearest cent, or the offer's minimum if that's more.
-- Both rules depend on where sentences end. Finding that is only tested, and it [can go wrong either way](#repeats-can-be-missed-or-wrongly-found).
-
-**Minimum fees**
-- No offer's fee is below its minimum, and a minimum never lowers a fee. A fee that's equal to it or above isn't changed.
-- A minimum changes no count, no billed quantity, no time, and no other offer's fee or hourly earnings.
-- A matching rate, or a rate for your target, is the same as if the client that you'd ask had no minimum.
-- A fee has `min.` just when it was raised.
-
-**Estimates**
-- A count is an estimate just when the client pays for the translation. It's then the source's count by their rules, times the history's ratio, rounded up. That ratio is for words, or for characters with or without spaces, whichever they count. Their rule for hyphens doesn't change it.
-- A ratio or a pace comes from the totals of the past jobs that have both figures, in one language pair. The usual time is for all of the text's words, at that pair's pace.
-- With `--pace-by-client`, an offer has its client's pace just when two or more of the pair's jobs are theirs and have both figures. Which spellings count as one client, or one pair, is only tested.
-- An offer's time is exactly its words, with repeats at its repeat time, at its pace, plus its extra minutes.
-- An offer's extra minutes and repeat time change no count and no fee, and no other offer's hourly earnings.
-- In the tables, hourly earnings and a rate for your target always have `est.`. A fee, a billed quantity or a count has it just when it's an estimate. A matching rate has it just when either offer's count is an estimate, or either has its own time.
-
-**Ranking and rates**
-
-Pay per hour here means the estimate. The real job may take longer, or come out at another length.
-- A ranking has every offer once, with the count, fee, time and hourly earnings for its own terms. None is above one that pays more per hour, and an offer has a better place just when its fee divided by its time is higher. That ties keep the file's order is only tested.
-- A client who agrees to a matching rate pays at least as much per hour as the offer that it matches.
-- A client who agrees to the rate for your target pays at least that much per hour.
-- Each of those rates is the lowest, to four places, that's enough both before fees are rounded to cents and after, without the help of that client's minimum.
-
-**Refusals**
-- A text with a word outside its repeats has something to bill by any rules, and isn't refused as having no words.
-- A fee or a rate is refused only if it's too large to hold. A ratio is refused only if it's too large, or no job has its figures.
-- That good files aren't refused for some other reason is only tested.
+The rest is only tested, by `stet test --scripts`:
+- Reading is only tested. That covers the command line, the JSON and the CSV with its headings and totals, which names count as the same, and that good files aren't refused.
+- Making sense of the text is only tested. That covers its script, what is one character and of what kind, how lines are joined, where sentences end, that they never end inside a word, and which wordings are the same.
+- Printing is only tested, apart from the labels above. That covers the order of the rows, the figure in each cell, the lines below the tables and all that `count` prints. The output of `compare` is checked against a separate model.
