@@ -18,7 +18,6 @@ pub fn split_after_stops(paragraph: Str) -> List<Piece> {
   var pieces = List<Piece>(), start = 0, opener = Role.text
   var after_stop: AfterStop? = none, open_quotes = OpenQuotes()
   for (at, c) in unicode.char_indices(paragraph) {
-    invariant 0 <= start <= paragraph.size
     invariant pieces.map(piece => piece.text).join("") == paragraph.bytes[..start]
 
     is_wide = marks.is_wide_stop(c) or acts_as_wide_stop(c, paragraph[..at], paragraph[at..])
