@@ -148,7 +148,7 @@ A missed repeat makes the fee shown too high. A repeat can be missed:
 ### Counts can be off
 - Page numbers, running heads and any markup but RTF, such as HTML's tags, are counted as text, so take them out.
 - A hyphen at a line's end is taken to be inside its word, which suits well-known. But Ein- und Ausgang, wrapped at its hyphen, loses a word or a space, and a typesetter's trans-lation keeps its hyphen. A hyphen after a comma, a colon or a number's stop is taken to end a price, as in 10.-, so 2.-Klasse and C:-Laufwerk gain a word if they're wrapped there.
-- A line break after a dash or a slash is a space, except inside Chinese or Japanese text.
+- A line break after a dash or a slash is a space, except after a — inside Chinese or Japanese text.
 - Each Chinese or Japanese character is a word. In Thai, Lao, Khmer, Burmese and other such scripts, a run between spaces is one, though it may be a whole sentence. That's so in `count`, in a fee by the word for a text that isn't refused, and in the time. So the hourly earnings are right only if your past jobs' words were counted in the same way.
 - Japanese in ISO-2022-JP passes for UTF-8, and is miscounted.
 
@@ -164,14 +164,14 @@ A missed repeat makes the fee shown too high. A repeat can be missed:
 `stet prove` proves these rules for every input. They're about the sentences, offers and past jobs as they were read, so they don't rule out the limits above. Pay per hour means the estimate, and the real job may take longer.
 - Words and characters are counted by each client's rules for spaces and hyphens. Cutting a paragraph into sentences loses nothing and doubles nothing.
 - A sentence is a repeat just when the same wording came before it. Its first appearance is billed in full, and its repeats at the client's discount.
-- A fee is the billed quantity times the rate, to the nearest cent, or the minimum if that's more. A minimum changes no count or time, and an offer's time changes no count or fee.
+- A fee is the billed quantity times the rate, to the nearest cent, or the minimum if that's more. A minimum changes no count or time, and extra minutes and a repeat time change no count or fee.
 - Lengths and times are estimated as described above, from past jobs in one language pair.
-- In the tables, hourly earnings have `est.`, and so does each figure that depends on the translation's length.
+- In the tables, hourly earnings have `est.`, and so does each count, fee or rate that depends on the translation's length.
 - Every offer is ranked once, and none is above one that pays more per hour.
-- A client who agrees to a rate that's shown pays at least as much per hour as the matched offer, or as your target.
+- A client who agrees to a rate that's shown pays at least as much per hour as the matched offer, or as your target, and the rate is the lowest as described above.
 - If a text is found to be mostly Thai, Lao, Khmer or Burmese, no offer that counts words is ranked.
 
-The rest is only tested, by `stet test --scripts`:
+`stet prove --list-claims` lists the finer points. Three jobs have no proof, and `stet test --scripts` tests them:
 - Reading is only tested. That covers the command line, the JSON and the CSV with its headings and totals, which names count as the same, and that good files aren't refused.
 - Making sense of the text is only tested. That covers its script, what is one character and of what kind, how lines are joined, where sentences end, that they never end inside a word, and which wordings are the same.
 - Printing is only tested, apart from the labels above. That covers the order of the rows, the figure in each cell, the lines below the tables and all that `count` prints. The output of `compare` is checked against a separate model.
